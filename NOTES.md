@@ -1,0 +1,31 @@
+# Notes
+
+## Open questions about the spec
+SPEC.md gives no formulas and no machine. These are the answers in use, and someone who runs the
+brake should confirm them, with a test bend, before the numbers are trusted.
+
+- **Which bend model?** Air bending, by DIN 6935. The inside radius is 16% of the die's opening, or
+  the punch's radius if that's larger. Material and springback aren't asked for.
+- **Is the angle the one between the legs, or the one bent through?** The one between the legs, so
+  180 would be flat.
+- **Where does a dimension end on a sharp bend?** From 90 degrees up, where the legs' faces would
+  meet. Below 90, at the tangent to the bend's curve, as in DIN 6935.
+- **Where does a flange start?** At whatever touches the finger. That's what lets one flange change
+  only one X, and it means that the order of the bends changes no X or R. An inside dimension is
+  corrected for its own bend only, so one that starts at an earlier bend has to be typed from that
+  bend's outer face.
+- **What is R measured from, and what could put it below the shoulder?** R is the height above the
+  table of the point where the finger touches the sheet: the die's height plus half the thickness.
+  The operator may add a lift to a bend, up or down, for an edge that an earlier bend has moved.
+- **What else "can't be reached"?** An R outside the gauge's travel, an angle sharper than the punch
+  or the die, a bend wider than the die's opening, and a flange too short to lie across that opening
+  or to hold its half of the curve. Tonnage, and collisions with the formed part, aren't checked.
+
+## Rules that must always hold
+1. An outside dimension and the inside dimension that matches it give the same X.
+2. I'm never given an X or an R outside the gauge's travel.
+3. I'm never given an R that sets the finger below the die's shoulder.
+4. If a bend can't be reached, I get no positions at all, and the refusal names that bend. A setup
+   that can be reached is never refused.
+5. Changing one bend's flange changes only that bend's X.
+6. Reordering never loses, repeats or alters a bend.
