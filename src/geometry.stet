@@ -1,0 +1,80 @@
+// Where the finger has to be for one bend. This is air bending, by DIN 6935.
+import ./shop { Die, Punch }
+import ./units { Angle, Length, Millimetres, Offset }
+
+// What all the bends of a part share.
+pub data Tooling { thickness: Length, punch: Punch, die: Die }
+
+// The face of the sheet that the drawing dimensions a flange from.
+pub type Side = outside | inside
+
+pub data Flange { length: Length, side: Side }
+
+// The dimensions of a bend's curve, each to the nearest micrometre.
+pub data Curve {
+  inside_to_outside: Millimetres,  // how much longer an outside dimension is than an inside one
+  half_deduction: Millimetres,     // how much longer an outside dimension is than the flat flange
+  half_allowance: Millimetres,     // the flat length that goes into one half of the curve
+  width: Millimetres,              // across the outer face, from where the curve starts to its end
+}
+
+// In air bending, the sheet takes this share of the die's opening as its inside radius.
+const radius_per_opening = 0.16
+
+pub fn curve(tooling: Tooling, angle: Angle) -> Curve {
+  thickness = F64(tooling.thickness)
+  radius = max(F64(tooling.punch.radius), radius_per_opening * F64(tooling.die.opening))
+  half_turn = (180.0 - F64(angle)).to_radians() / 2.0
+
+  // How far a dimension runs past the start of the curve, for each unit of radius. It ends at the
+  // corner where the faces would meet, or on a sharp bend at the tangent to the curve.
+  is_sharp = angle <= 90
+  setback = if is_sharp { 1.0 } else { half_turn.tan() }
+  half_allowance = half_turn * (radius + k_factor(radius, thickness) * thickness)
+
+  Curve {
+    inside_to_outside: if is_sharp { tooling.thickness } else { rounded(thickness * setback) },
+    half_deduction: rounded((radius + thickness) * setback - half_allowance),
+    half_allowance: rounded(half_allowance),
+    width: rounded(2.0 * (radius + thickness) * half_turn.sin()),
+  }
+}
+
+// How deep in the sheet the layer that keeps its length lies, as a share of the thickness. The
+// formula is held between the inner face and the middle of the sheet.
+fn k_factor(radius: F64, thickness: F64) -> F64 {
+  (0.65 + 0.5 * (radius / thickness).log10()).clamp(0.0, 1.0) / 2.0
+}
+
+fn rounded(millimetres: F64) -> Millimetres {
+  Millimetres.from_float(millimetres, :half_up) else panic("a curve is at most a few kilometres")
+}
+
+// X is the distance from the die's centre line to the finger, which is the flange's flat length.
+pub fn gauge_x(tooling: Tooling, angle: Angle, flange: Flange) -> Millimetres {
+  bend = curve(tooling, angle)
+  outside = match flange.side {
+    :outside => flange.length
+    :inside => flange.length + bend.inside_to_outside
+  }
+
+  outside - bend.half_deduction
+}
+
+// R is the height above the table at which the finger touches the sheet. With no lift, that's the
+// middle of the edge of a sheet that lies on the die.
+pub fn gauge_r(tooling: Tooling, lift: Offset) -> Millimetres {
+  tooling.die.height + tooling.thickness.div(2, :half_up) + lift
+}
+
+// Matching dimensions give the same X, and no others do.
+pub fn sides_agree(tooling: Tooling, angle: Angle, outside: Length, inside: Length) -> Bool {
+  claim result
+
+  from_outside = gauge_x(tooling, angle, Flange { length: outside, side: :outside })
+  from_inside = gauge_x(tooling, angle, Flange { length: inside, side: :inside })
+
+  // On a square or a sharp bend, matching dimensions differ by just the sheet's thickness.
+  difference = if angle <= 90 { tooling.thickness } else { curve(tooling, angle).inside_to_outside }
+  (from_outside == from_inside) == (outside - inside == difference)
+}

@@ -1,0 +1,37 @@
+// Lengths and angles, which are exact, and how they're typed and shown.
+
+// Three decimal places make one unit a micrometre.
+pub type Millimetres = Decimal(3)
+pub type Degrees = Decimal(2)
+
+// A kilometre is far beyond any machine, and keeps every sum from overflowing.
+pub type Length = Millimetres where 0 < it <= 1_000_000
+pub type Offset = Millimetres where -1_000_000 <= it <= 1_000_000
+
+// The angle between two legs, where 180 would be flat.
+pub type Angle = Degrees where 0 < it < 180
+
+// A word that isn't the number it should be. `name` says what the number was for.
+pub data BadNumber { name: Text, word: Text, expected: Text }
+
+pub fn BadNumber.message(self) -> Text { "the {@name} must be {@expected}, not \"{@word}\"" }
+
+pub fn parse_length(name: Str, word: Str) -> Length {
+  if Millimetres.read(word) is some(number) and Length.of(number) is some(length) { return length }
+  fail BadNumber { name, word, expected: "0.001 to 1000000 mm, with up to 3 decimals" }
+}
+
+pub fn parse_offset(name: Str, word: Str) -> Offset {
+  if Millimetres.read(word) is some(number) and Offset.of(number) is some(offset) { return offset }
+  fail BadNumber { name, word, expected: "-1000000 to 1000000 mm, with up to 3 decimals" }
+}
+
+pub fn parse_angle(word: Str) -> Angle {
+  if Degrees.read(word) is some(number) and Angle.of(number) is some(angle) { return angle }
+  fail BadNumber { name: "angle", word, expected: "0.01 to 179.99 degrees, with up to 2 decimals" }
+}
+
+// Shows a number as it would be typed: 1.5, and not 1.500.
+pub fn as_typed<D: Decimal>(number: D) -> Text { number.text().without_trailing_zeros() }
+
+pub fn micrometres(length: Millimetres) -> Int { length.units }
