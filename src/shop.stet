@@ -1,8 +1,104 @@
-// The shop's machine and tools.
-import ./units { Angle, Length }
+// The shop's machine and tools, and the file that lists them.
+import unicode
+import ./units { Angle, Length, Millimetres, Offset }
+
+// Both ends can be reached.
+pub data Travel { low: Offset, high: Offset } where low <= high
+
+pub data Gauge { x: Travel, r: Travel }
 
 // `angle` is the sharpest bend that the tool can make.
 pub data Punch { name: Text, angle: Angle, radius: Length }
 
 // `opening` is the width of the V, and `height` is that of its shoulders above the table.
 pub data Die { name: Text, angle: Angle, opening: Length, height: Length }
+
+pub data Shop { gauge: Gauge, punches: List<Punch>, dies: List<Die> }
+
+pub fn Travel.has(self, position: Millimetres) -> Bool { @low <= position <= @high }
+
+pub fn Shop.punch(self, name: Str) -> Punch? {
+  @punches.first_where(punch => is_same_name(punch.name, name))
+}
+
+pub fn Shop.die(self, name: Str) -> Die? { @dies.first_where(die => is_same_name(die.name, name)) }
+
+fn is_same_name(a: Str, b: Str) -> Bool { unicode.name_key(a) == unicode.name_key(b) }
+
+pub data BadShop { message: Text }
+
+// The lines of the file that have been read so far. Tools are keyed by `unicode.name_key`.
+type Listing {
+  gauge: Gauge? = none,
+  punches: Map<Text, Punch> = Map(),
+  dies: Map<Text, Die> = Map(),
+}
+
+pub fn parse(text: Str) -> Shop {
+  var listing = Listing {}
+  for index, line in text.trim_prefix("\u{feff}").lines() {
+    listing.add(line) catch e {
+      message = match e {
+        BadShop(bad) => bad.message
+        units.BadNumber(bad) => bad.message()
+      }
+
+      fail BadShop { message: "line {index + 1}: {message}" }
+    }
+  }
+
+  gauge = listing.gauge else fail BadShop { message: "there's no gauge line" }
+  if listing.punches.is_empty() { fail BadShop { message: "there's no punch" } }
+  if listing.dies.is_empty() { fail BadShop { message: "there's no die" } }
+  Shop { gauge, punches: listing.punches.values(), dies: listing.dies.values() }
+}
+
+fn Listing.add(edit self, line: Str) {
+  if line.trim().starts_with("#") { return }
+
+  match line.words().list() {
+    [] => {}
+    ["gauge", "x", x_low, "to", x_high, "r", r_low, "to", r_high] => {
+      if @gauge is not none { fail BadShop { message: "the gauge is listed twice" } }
+      @gauge = Gauge { x: parse_travel(x_low, x_high), r: parse_travel(r_low, r_high) }
+    }
+    ["punch", name, "angle", angle, "radius", radius] => add_tool(edit @punches, name, Punch {
+      name,
+      angle: units.parse_angle(angle),
+      radius: units.parse_length("radius", radius),
+    })
+    ["die", name, "angle", angle, "opening", opening, "height", height] => {
+      add_tool(edit @dies, name, Die {
+        name,
+        angle: units.parse_angle(angle),
+        opening: units.parse_length("opening", opening),
+        height: units.parse_length("height", height),
+      })
+    }
+    ["gauge", ..] => expected("gauge x MM to MM r MM to MM")
+    ["punch", ..] => expected("punch NAME angle DEGREES radius MM")
+    ["die", ..] => expected("die NAME angle DEGREES opening MM height MM")
+    else => expected("a gauge, a punch or a die")
+  }
+}
+
+fn expected(form: Str) { fail BadShop { message: "expected {form}" } }
+
+fn add_tool<T: Owned>(edit tools: Map<Text, T>, name: Str, take tool: T) {
+  if name.chars.any(char => char.is_unsafe_to_print()) {
+    fail BadShop { message: "the name has a control character in it" }
+  }
+
+  key = unicode.name_key(name)
+  if tools.has(key) { fail BadShop { message: "{name} is listed twice" } }
+  tools[key] = tool
+}
+
+fn parse_travel(from: Str, to: Str) -> Travel {
+  (low, high) = (units.parse_offset("travel", from), units.parse_offset("travel", to))
+  if low > high {
+    fail BadShop { message: "the travel from {from} to {to} is backwards" }
+  }
+
+  Travel { low, high }
+}

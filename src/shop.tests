@@ -1,0 +1,54 @@
+import ./samples { sample_shop, shop_file }
+
+const gauge_line = "gauge x 5 to 600 r 60 to 250\n"
+const punch_line = "punch P angle 88 radius 1\n"
+const die_line = "die V angle 88 opening 16 height 100\n"
+
+fn problem(text: Str) -> Text {
+  _ = parse(text) catch e { return e.message }
+  "none"
+}
+
+test "each number goes in its place" {
+  shop = sample_shop()
+  expect shop.gauge == Gauge { x: Travel { low: 5, high: 600 }, r: Travel { low: 60, high: 250 } }
+  expect shop.punch("P88-R0.8") == Punch { name: "P88-R0.8", angle: 88, radius: 0.8 }
+  expect shop.die("V40") == Die { name: "V40", angle: 85, opening: 40, height: 120 }
+}
+
+test "a tool is found by its whole name, in either case" {
+  expect sample_shop().punch("gooseNECK")?.name == "Gooseneck"
+  expect sample_shop().die("V1") is none
+  expect sample_shop().punch("V16") is none
+}
+
+test "a file saved on Windows is read" {
+  expect problem("\u{feff}{gauge_line}{punch_line}{die_line}".replace("\n", "\r\n")) == "none"
+}
+
+test "a shop needs a gauge, a punch and a die" {
+  expect problem("{punch_line}{die_line}") == "there's no gauge line"
+  expect problem("{gauge_line}{die_line}") == "there's no punch"
+  expect problem("{gauge_line}{punch_line}") == "there's no die"
+}
+
+test "a mistake is reported with its line" {
+  expect problem("{gauge_line}\n{gauge_line}") == "line 3: the gauge is listed twice"
+  expect problem("{punch_line}punch p angle 30 radius 2") == "line 2: p is listed twice"
+  expect problem("{die_line}{die_line}") == "line 2: V is listed twice"
+  expect problem("gauge x 9 to 5 r 0 to 1") == "line 1: the travel from 9 to 5 is backwards"
+  expect problem("punch P radius 1 angle 88")
+    == "line 1: expected punch NAME angle DEGREES radius MM"
+  expect problem("press brake") == "line 1: expected a gauge, a punch or a die"
+  expect problem("die V angle 88 opening 0 height 1")
+    == `line 1: the opening must be 0.001 to 1000000 mm, with up to 3 decimals, not "0"`
+  expect problem("punch \u{1b}[2J angle 88 radius 1")
+    == "line 1: the name has a control character in it"
+}
+
+test "a damaged file is read or refused, with no panic" (position: u16, new_byte: u8?) {
+  var damaged = copy shop_file
+  index = Int(position) % damaged.size
+  if new_byte is some(byte) { damaged[index] = byte } else { damaged.truncate(index) }
+  _ = problem(damaged.utf8_lossy())
+}
