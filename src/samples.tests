@@ -1,8 +1,24 @@
 // What the tests of several modules share.
+import ./geometry { Flange, Tooling }
+import ./reach { Bend }
 import ./shop { Shop }
+import ./units { Angle, Length, Offset }
 
 pub const shop_file: [u8] = embed "../examples/shop.txt"
 
 pub fn sample_shop() -> Shop {
   shop.parse(shop_file.utf8_lossy()) catch e { panic("the example is valid: {e.message}") }
+}
+
+// With 2 mm of sheet, X at 90 degrees is the outside dimension less 1.997 mm, and R is 101 mm.
+pub fn sample_tooling(thickness: Length = 2, punch: Str = "P88-R0.8", die: Str = "V16") -> Tooling {
+  Tooling {
+    thickness,
+    punch: sample_shop().punch(punch) else panic("the example has that punch"),
+    die: sample_shop().die(die) else panic("the example has that die"),
+  }
+}
+
+pub fn bend_of(outside: Length, angle: Angle = 90, lift: Offset = 0) -> Bend {
+  Bend { angle, flange: Flange { length: outside, side: :outside }, lift }
 }

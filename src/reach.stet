@@ -1,0 +1,105 @@
+// Decides whether the machine can reach a setup. Every position that's printed comes from `plan`.
+import ./geometry { Flange, Tooling, curve, gauge_r, gauge_x }
+import ./shop { Gauge }
+import ./units { Angle, Millimetres, Offset }
+
+// A bend keeps its number wherever it's moved in the order.
+pub type BendNumber = distinct Int
+
+// `lift` raises the finger from the middle of the sheet's edge, or lowers it if it's negative.
+pub data Bend { angle: Angle, flange: Flange, lift: Offset = 0 }
+
+// A part's bends, in the order that they're made.
+pub type Bends = Map<BendNumber, Bend>
+
+pub data Position { x: Millimetres, r: Millimetres }
+
+pub type Obstacle =
+  | sharper_than_punch
+  | sharper_than_die
+  | wider_than_die(width: Millimetres)
+  | x_outside_travel(x: Millimetres)
+  | flange_too_short(x: Millimetres, shortest: Millimetres)
+  | below_shoulder(r: Millimetres)
+  | r_outside_travel(r: Millimetres)
+
+pub type Plan = ready(Map<BendNumber, Position>) | refused(Map<BendNumber, Obstacle>)
+
+fn position(tooling: Tooling, bend: Bend) -> Position {
+  Position { x: gauge_x(tooling, bend.angle, bend.flange), r: gauge_r(tooling, bend.lift) }
+}
+
+// Returns the first reason why the bend can't be made at this position, if there is one.
+fn obstacle(gauge: Gauge, tooling: Tooling, angle: Angle, at: Position) -> Obstacle? {
+  if angle < tooling.punch.angle { return :sharper_than_punch }
+  if angle < tooling.die.angle { return :sharper_than_die }
+
+  bend = curve(tooling, angle)
+  if bend.width > tooling.die.opening { return :wider_than_die(bend.width) }
+  if not gauge.x.has(at.x) { return :x_outside_travel(at.x) }
+
+  // The flange has to pass the die's rear shoulder, and be long enough for its half of the curve.
+  shortest = max(tooling.die.opening.div(2, :down) + 0.001, bend.half_allowance)
+  if at.x < shortest { return :flange_too_short(at.x, shortest) }
+
+  if at.r < tooling.die.height { return :below_shoulder(at.r) }
+  if not gauge.r.has(at.r) { return :r_outside_travel(at.r) }
+  none
+}
+
+// The same rules for the claims, with nothing shared but the geometry.
+spec fn can_reach(gauge: Gauge, tooling: Tooling, bend: Bend) -> Bool {
+  at = position(tooling, bend)
+  gauge.x.low <= at.x <= gauge.x.high
+    and gauge.r.low <= at.r <= gauge.r.high
+    and at.r >= tooling.die.height
+    and bend.angle >= max(tooling.punch.angle, tooling.die.angle)
+    and curve(tooling, bend.angle).width <= tooling.die.opening
+    and at.x * 2 > tooling.die.opening
+    and at.x >= curve(tooling, bend.angle).half_allowance
+}
+
+pub fn plan(gauge: Gauge, tooling: Tooling, bends: Bends) -> Plan {
+  // No position drives the gauge past its travel, or the finger into the die.
+  claim if result is :ready(positions) {
+    every _, at in positions {
+      gauge.x.low <= at.x <= gauge.x.high
+        and gauge.r.low <= at.r <= gauge.r.high
+        and at.r >= tooling.die.height
+    }
+  }
+
+  // Each bend has its own position, which no other bend has a say in.
+  claim if result is :ready(positions) {
+    every number, bend in bends {
+      can_reach(gauge, tooling, bend) and positions.get(number) == position(tooling, bend)
+    }
+  }
+
+  // A refusal names at least one bend, and names just those that can't be reached.
+  claim if result is :refused(obstacles) {
+    not obstacles.is_empty()
+      and (every number, _ in obstacles { bends.has(number) })
+      and every number, bend in bends { obstacles.has(number) != can_reach(gauge, tooling, bend) }
+  }
+
+  var positions = Map<BendNumber, Position>(), obstacles = Map<BendNumber, Obstacle>()
+  for number, bend in bends {
+    invariant every done, each_bend in bends {
+      if _rest.has(done) {
+        not obstacles.has(done)
+      } else {
+        obstacles.has(done) != can_reach(gauge, tooling, each_bend)
+          and (obstacles.has(done) or positions.get(done) == position(tooling, each_bend))
+      }
+    }
+
+    at = position(tooling, bend)
+    match obstacle(gauge, tooling, bend.angle, at) {
+      some(reason) => obstacles[number] = reason
+      none => positions[number] = at
+    }
+  }
+
+  if obstacles.is_empty() { :ready(positions) } else { :refused(obstacles) }
+}

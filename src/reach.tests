@@ -1,0 +1,67 @@
+import ./samples { bend_of, sample_shop, sample_tooling }
+import ./shop { Punch, Travel }
+
+fn numbered(bends: [Bend]) -> Bends {
+  var part = Bends()
+  for index, bend in bends { part[BendNumber(index + 1)] = bend }
+  part
+}
+
+fn refusal(
+  bend: Bend,
+  tooling: Tooling = sample_tooling(),
+  gauge: Gauge = sample_shop().gauge,
+) -> Obstacle? {
+  :refused(obstacles) = plan(gauge, tooling, numbered([bend])) else return none
+  obstacles.get(BendNumber(1))
+}
+
+test "X may be at either end of the travel, and no further" {
+  gauge = Gauge { ..sample_shop().gauge, x: Travel { low: 20, high: 600 } }
+  expect refusal(bend_of(21.996), gauge: gauge) == :x_outside_travel(19.999)
+  expect refusal(bend_of(21.997), gauge: gauge) is none
+  expect refusal(bend_of(601.997), gauge: gauge) is none
+  expect refusal(bend_of(601.998), gauge: gauge) == :x_outside_travel(600.001)
+  expect refusal(bend_of(1), gauge: gauge) == :x_outside_travel(-0.997)
+}
+
+test "R may be level with the shoulder, and no lower" {
+  expect refusal(bend_of(50, lift: -1)) is none
+  expect refusal(bend_of(50, lift: -1.001)) == :below_shoulder(99.999)
+}
+
+test "R may be at either end of the travel, and no further" {
+  gauge = Gauge { ..sample_shop().gauge, r: Travel { low: 110, high: 250 } }
+  expect refusal(bend_of(50, lift: 8.999), gauge: gauge) == :r_outside_travel(109.999)
+  expect refusal(bend_of(50, lift: each(9, 149)), gauge: gauge) is none
+  expect refusal(bend_of(50, lift: 149.001), gauge: gauge) == :r_outside_travel(250.001)
+}
+
+test "a bend can be as sharp as both tools, and no sharper" {
+  expect refusal(bend_of(50, angle: 88)) is none
+  expect refusal(bend_of(50, angle: 87.99)) == :sharper_than_punch
+  expect refusal(bend_of(50, angle: 45), sample_tooling(punch: "Acute30")) == :sharper_than_die
+}
+
+test "a flange has to lie across the die" {
+  expect refusal(bend_of(9.997)) == :flange_too_short(8, 8.001)
+  expect refusal(bend_of(9.998)) is none
+}
+
+test "a flange has to hold its half of a wide curve" {
+  punch = Punch { name: "wide", angle: 88, radius: 26 }
+  tooling = Tooling { ..sample_tooling(die: "V40"), punch }
+  expect refusal(bend_of(27.999), tooling) == :flange_too_short(21.205, 21.206)
+  expect refusal(bend_of(28), tooling) is none
+}
+
+test "20 mm typed for 2.0 doesn't fit in the die" {
+  expect refusal(bend_of(50), sample_tooling(20)) == :wider_than_die(31.905)
+}
+
+test "a refusal names each bend at fault, and no other" {
+  bends = numbered([bend_of(700), bend_of(50), bend_of(50, lift: -5)])
+  :refused(obstacles) =
+    plan(sample_shop().gauge, sample_tooling(), bends) else panic("it's refused")
+  expect obstacles.keys() == [BendNumber(1), BendNumber(3)]
+}
