@@ -25,7 +25,8 @@ pub type Obstacle =
 
 pub type Plan = ready(Map<BendNumber, Position>) | refused(Map<BendNumber, Obstacle>)
 
-fn position(tooling: Tooling, bend: Bend) -> Position {
+// Where the finger would have to be, whether or not it can get there.
+pub fn position(tooling: Tooling, bend: Bend) -> Position {
   Position { x: gauge_x(tooling, bend.angle, bend.flange), r: gauge_r(tooling, bend.lift) }
 }
 

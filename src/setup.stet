@@ -1,0 +1,71 @@
+// What the operator has typed for one part. It's kept even while it can't be reached, so that it
+// can be mended one line at a time.
+import ./geometry { Flange, Tooling }
+import ./reach { Bend, BendNumber, Bends }
+import ./shop { Die, Punch }
+import ./units { Length }
+
+pub type Setup {
+  pub thickness: Length? = none,
+  pub punch: Punch? = none,
+  pub die: Die? = none,
+  pub readonly bends: Bends = Bends(),
+  next_number: BendNumber = 1,
+}
+  // A number is never given out twice, so a new bend can't replace an old one.
+  claim every number, _ in @bends { number < @next_number }
+
+pub data NoSuchBend { number: BendNumber }
+
+pub fn Setup.new() -> Setup { Setup {} }
+
+// Returns none until the thickness, the punch and the die have all been given.
+pub fn Setup.tooling(self) -> Tooling? {
+  Tooling { thickness: try @thickness, punch: try @punch, die: try @die }
+}
+
+pub fn Setup.add(edit self, bend: Bend) {
+  claim @bends.values() == (old @bends).values() + [bend]
+
+  @bends[@next_number] = bend
+  @next_number += 1
+}
+
+pub fn Setup.change(edit self, number: BendNumber, bend: Bend) {
+  edit stored = @bends.get(number) else fail NoSuchBend { number }
+  stored = bend
+}
+
+pub fn Setup.set_flange(edit self, number: BendNumber, flange: Flange) {
+  claim succeeds == (old @bends).has(number)
+  claim @bends.keys() == (old @bends).keys()
+  claim if succeeds { @bends[number] == Bend { ..(old @bends)[number], flange } }
+
+  edit stored = @bends.get(number) else fail NoSuchBend { number }
+  stored.flange = flange
+}
+
+pub fn Setup.remove(edit self, number: BendNumber) {
+  if not @bends.has(number) { fail NoSuchBend { number } }
+  @bends.retain((other, _) => other != number)
+}
+
+// Changing one bend's flange moves no other bend's X, and no R at all. `reach.plan` claims that
+// these are the positions that it gives.
+pub fn flange_is_independent(
+  take setup: Setup,
+  changed: BendNumber,
+  flange: Flange,
+  watched: BendNumber,
+) -> Bool {
+  claim result
+
+  before = setup.position(watched) else return true
+  setup.set_flange(changed, flange) catch _ { return true }
+  after = setup.position(watched) else return false
+  after.r == before.r and (after.x == before.x or watched == changed)
+}
+
+fn Setup.position(self, number: BendNumber) -> reach.Position? {
+  reach.position(try @tooling(), try @bends.get(number))
+}
