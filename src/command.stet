@@ -1,0 +1,102 @@
+// The lines that an operator can type.
+import ./geometry { Flange, Side }
+import ./reach { Bend, BendNumber }
+import ./units { Length, Offset }
+
+pub table Verb | arguments: Str                           | purpose: Str {
+  thickness    | "MM"                                     | "set the sheet's thickness"
+  punch        | "NAME"                                   | "pick the punch"
+  die          | "NAME"                                   | "pick the die"
+  bend         | "ANGLE MM outside|inside [lift MM]"      | "add a bend and its flange"
+  flange       | "BEND MM outside|inside"                 | "change a bend's flange"
+  change       | "BEND ANGLE MM outside|inside [lift MM]" | "retype a whole bend"
+  remove       | "BEND"                                   | "remove a bend"
+  show         | ""                                       | "print the positions"
+  tools        | ""                                       | "list the shop's tools"
+  new          | ""                                       | "start another part"
+  help         | ""                                       | "print this list"
+  quit         | ""                                       | "leave"
+}
+
+pub fn Verb.usage(self) -> Text { "{@name} {@arguments}".trim() }
+
+pub type Command =
+  | thickness(Length)
+  | punch(name: Text)
+  | die(name: Text)
+  | bend(Bend)
+  | flange(BendNumber, Flange)
+  | change(BendNumber, Bend)
+  | remove(BendNumber)
+  | show
+  | tools
+  | new
+  | help
+  | quit
+
+// A line that can't be carried out, and why.
+pub data Mistake { message: Text }
+
+// Returns none for a blank line or a comment.
+pub fn parse(line: Str) -> Command? {
+  words = line.words().list()
+  first = try words.first()
+  if first.starts_with("#") { return none }
+
+  verb = Verb.from_name(first.lower_ascii())
+    else fail Mistake { message: "\"{first}\" isn't a command. Type help for the list" }
+  parse_arguments(verb, words[1..]) catch units.BadNumber(bad) {
+    fail Mistake { message: bad.message() }
+  }
+}
+
+fn parse_arguments(verb: Verb, words: [Str]) -> Command {
+  match (verb, words) {
+    (:thickness, [length]) => :thickness(units.parse_length("thickness", length))
+    (:punch, [name]) => :punch(name)
+    (:die, [name]) => :die(name)
+    (:bend, _) => :bend(parse_bend(verb, words))
+    (:flange, [name, length, side]) => :flange(parse_bend_name(name), parse_flange(length, side))
+    (:change, [name, ..]) => :change(parse_bend_name(name), parse_bend(verb, words[1..]))
+    (:remove, [name]) => :remove(parse_bend_name(name))
+    (:show, []) => :show
+    (:tools, []) => :tools
+    (:new, []) => :new
+    (:help, []) => :help
+    (:quit, []) => :quit
+    else => fail misuse(verb)
+  }
+}
+
+fn misuse(verb: Verb) -> Mistake { Mistake { message: "expected {verb.usage()}" } }
+
+fn parse_bend(verb: Verb, words: [Str]) -> Bend {
+  [angle, length, side, ..] = words else fail misuse(verb)
+  lift: Offset = match words[3..] {
+    [] => 0
+    [word, amount] if word.equals_no_case_ascii("lift") => units.parse_offset("lift", amount)
+    else => fail misuse(verb)
+  }
+
+  Bend { angle: units.parse_angle(angle), flange: parse_flange(length, side), lift }
+}
+
+fn parse_flange(length: Str, side: Str) -> Flange {
+  Flange {
+    length: units.parse_length("flange", length),
+    side: Side.from_name(side.lower_ascii())
+      else fail Mistake { message: "a flange is outside or inside, not \"{side}\"" },
+  }
+}
+
+// A bare number is rejected, since it could as well mean a step in the order as a bend.
+fn parse_bend_name(word: Str) -> BendNumber {
+  if word.upper_ascii().strip_prefix("B")?.parse_digits(10) is some(digits)
+      and Int.of(digits) is some(number) {
+    return BendNumber(number)
+  }
+
+  fail Mistake { message: "a bend has a name such as B1, not \"{word}\"" }
+}
+
+pub fn bend_name(number: BendNumber) -> Text { "B{Int(number)}" }
