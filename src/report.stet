@@ -1,7 +1,96 @@
 // The wording and layout of what the console prints. Each text ends with a newline.
 import unicode
-import ./shop { Shop, Travel }
-import ./units { as_typed }
+import ./command { Verb, bend_name }
+import ./geometry { Tooling }
+import ./reach { BendNumber, Bends, Obstacle, Position }
+import ./setup { Setup }
+import ./shop { Gauge, Shop, Travel }
+import ./units { Millimetres, as_typed }
+
+pub fn ready(tooling: Tooling, bends: Bends, positions: Map<BendNumber, Position>) -> Text {
+  heading(tooling) + bend_table(bends, positions)
+}
+
+pub fn refused(
+  gauge: Gauge,
+  tooling: Tooling,
+  bends: Bends,
+  obstacles: Map<BendNumber, Obstacle>,
+) -> Text {
+  var text = heading(tooling) + bend_table(bends, none)
+  for number, obstacle in obstacles {
+    text.add("Refused: {bend_name(number)} {explain(gauge, tooling, obstacle)}.\n")
+  }
+
+  text
+}
+
+pub fn incomplete(setup: Setup) -> Text {
+  var missing = List<Text>()
+  if setup.thickness is none { missing.push("thickness") }
+  if setup.punch is none { missing.push("punch") }
+  if setup.die is none { missing.push("die") }
+  if setup.bends.is_empty() { missing.push("bend") }
+
+  so_far = if setup.bends.is_empty() { "" } else { bend_table(setup.bends, none) }
+  "{so_far}Still needed: {missing.join(", ")}.\n"
+}
+
+fn heading(tooling: Tooling) -> Text {
+  "{as_typed(tooling.thickness)} mm sheet, punch {tooling.punch.name}, die {tooling.die.name}\n"
+}
+
+fn bend_table(bends: Bends, positions: read Map<BendNumber, Position>?) -> Text {
+  var rows: List<List<Text>> = [["step", "bend", "angle", "flange (mm)", "side", "lift (mm)"]]
+  if positions is not none { rows[0].append(["X (µm)", "R (µm)"]) }
+
+  for number, bend in bends {
+    var row: List<Text> = [
+      "{rows.size}",
+      bend_name(number),
+      as_typed(bend.angle),
+      as_typed(bend.flange.length),
+      bend.flange.side.name,
+      as_typed(bend.lift),
+    ]
+
+    if positions is some(known) {
+      at = known[number]
+      row.append(["{units.micrometres(at.x)}", "{units.micrometres(at.r)}"])
+    }
+
+    rows.push(row)
+  }
+
+  unicode.format_table(rows, [:right, :left, :right, :right, :left, :right, :right, :right])
+}
+
+fn explain(gauge: Gauge, tooling: Tooling, obstacle: Obstacle) -> Text {
+  (punch, die) = (tooling.punch, tooling.die)
+  match obstacle {
+    :sharper_than_punch => "is sharper than the punch's {as_typed(punch.angle)} degrees"
+    :sharper_than_die => "is sharper than the die's {as_typed(die.angle)} degrees"
+    :wider_than_die(width) =>
+      "curves across {distance(width)}, more than the die's opening of {distance(die.opening)}"
+    :x_outside_travel(x) => "needs X {distance(x)}, outside the travel of {travel(gauge.x)}"
+    :flange_too_short(x, shortest) =>
+      "has too short a flange: X is {distance(x)}, and these tools need {distance(shortest)}"
+    :below_shoulder(r) =>
+      "needs R {distance(r)}, below the die's shoulder at {distance(die.height)}"
+    :r_outside_travel(r) => "needs R {distance(r)}, outside the travel of {travel(gauge.r)}"
+  }
+}
+
+pub fn help() -> Text {
+  var commands = List<List<Text>>()
+  for verb in Verb.all { commands.push([verb.usage(), verb.purpose]) }
+
+  notes = """
+    ANGLE is in degrees between the legs, where 180 would be flat. BEND is a name such as B1.
+    A flange runs from whatever touches the finger to the bend. A lift raises the finger.
+    """
+  "{unicode.format_table(commands, [])}\n{notes}\n"
+}
 
 pub fn tools(shop: Shop) -> Text {
   var punches: List<List<Text>> = [["punch", "angle", "radius (mm)"]]
@@ -21,6 +110,6 @@ pub fn tools(shop: Shop) -> Text {
   ].join("\n")
 }
 
-fn travel(axis: Travel) -> Text {
-  "{units.micrometres(axis.low)} to {units.micrometres(axis.high)} µm"
-}
+fn travel(axis: Travel) -> Text { "{units.micrometres(axis.low)} to {distance(axis.high)}" }
+
+fn distance(length: Millimetres) -> Text { "{units.micrometres(length)} µm" }

@@ -1,0 +1,63 @@
+// Answers one typed line at a time. It uses no ports, so it's the same at a terminal and in a pipe.
+import ./command { Command, Mistake, bend_name }
+import ./reach
+import ./report
+import ./setup { NoSuchBend, Setup }
+import ./shop { Shop }
+
+pub type Session {
+  pub readonly shop: Shop,
+  pub readonly setup: Setup = Setup.new(),
+  pub readonly has_quit: Bool = false,
+}
+
+pub fn Session.new(take shop: Shop) -> Session { Session { shop } }
+
+// Returns the text to print. Every edit is answered with the whole setup, so the last positions on
+// the screen are never out of date.
+pub fn Session.answer(edit self, line: Str) -> Text {
+  // A line with a mistake in it changes nothing.
+  claim if fails { identical(self, old self) }
+
+  typed = command.parse(line) else return ""
+  @run(typed) catch NoSuchBend(missing) {
+    fail Mistake { message: "there's no bend {bend_name(missing.number)}" }
+  }
+}
+
+fn Session.run(edit self, typed: Command) -> Text {
+  match typed {
+    :thickness(thickness) => @setup.thickness = thickness
+    :punch(name) => @setup.punch = @shop.punch(name) else fail no_such_tool("punch", name)
+    :die(name) => @setup.die = @shop.die(name) else fail no_such_tool("die", name)
+    :bend(bend) => @setup.add(bend)
+    :flange(number, flange) => @setup.set_flange(number, flange)
+    :change(number, bend) => @setup.change(number, bend)
+    :remove(number) => @setup.remove(number)
+    :new => @setup = Setup.new()
+    :show => {}
+    :tools => return report.tools(@shop)
+    :help => return report.help()
+    :quit => {
+      @has_quit = true
+      return ""
+    }
+  }
+
+  @describe()
+}
+
+fn no_such_tool(kind: Str, name: Str) -> Mistake {
+  Mistake { message: "the shop has no {kind} named \"{name}\". Type tools for the list" }
+}
+
+fn Session.describe(self) -> Text {
+  bends = @setup.bends
+  if bends.is_empty() { return report.incomplete(@setup) }
+  tooling = @setup.tooling() else return report.incomplete(@setup)
+
+  match reach.plan(@shop.gauge, tooling, bends) {
+    :ready(positions) => report.ready(tooling, bends, positions)
+    :refused(obstacles) => report.refused(@shop.gauge, tooling, bends, obstacles)
+  }
+}

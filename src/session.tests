@@ -1,0 +1,83 @@
+import ./samples { sample_shop }
+
+fn session_after(lines: [Str]) -> Session {
+  var session = Session.new(sample_shop())
+  for line in ["thickness 2", "punch P88-R0.8", "die V16"] { _ = session.answer(line) }
+  for line in lines { _ = session.answer(line) }
+  session
+}
+
+fn last_line(lines: [Str]) -> Text {
+  session_after(lines).describe().lines().last() else panic("a setup is always described")
+}
+
+test "the console says what it still needs, in any order" {
+  var session = Session.new(sample_shop())
+  expect session.answer("show") == "Still needed: thickness, punch, die, bend.\n"
+  expect session.answer("die v16") == "Still needed: thickness, punch, bend.\n"
+  expect session.answer("bend 90 50 outside") == """
+    step  bend  angle  flange (mm)  side     lift (mm)
+       1  B1       90           50  outside          0
+    Still needed: thickness, punch.
+
+    """
+}
+
+test "each bend gets its X and R in micrometres" {
+  var session = session_after(["bend 90 50 outside", "bend 90 48 inside"])
+  expect session.answer("bend 135 50 outside lift 2.5") == """
+    2 mm sheet, punch P88-R0.8, die V16
+    step  bend  angle  flange (mm)  side     lift (mm)  X (µm)  R (µm)
+       1  B1       90           50  outside          0   48003  101000
+       2  B2       90           48  inside           0   48003  101000
+       3  B3      135           50  outside        2.5   49393  103500
+
+    """
+}
+
+test "a refused setup has no positions until every bend is mended" {
+  var session = session_after(["bend 90 700 outside", "bend 90 50 outside"])
+  expect session.answer("bend 90 50 outside lift -3") == """
+    2 mm sheet, punch P88-R0.8, die V16
+    step  bend  angle  flange (mm)  side     lift (mm)
+       1  B1       90          700  outside          0
+       2  B2       90           50  outside          0
+       3  B3       90           50  outside         -3
+    Refused: B1 needs X 698003 µm, outside the travel of 5000 to 600000 µm.
+    Refused: B3 needs R 98000 µm, below the die's shoulder at 100000 µm.
+
+    """
+  expect not session.answer("flange B1 70 outside").contains("X (µm)")
+  expect session.answer("remove B3").contains("68003")
+}
+
+test "each of the other refusals gives its reason" {
+  expect last_line(["bend 45 50 outside"]) == "Refused: B1 is sharper than the punch's 88 degrees."
+  expect last_line(["bend 85 50 outside", "punch Acute30"])
+    == "Refused: B1 is sharper than the die's 88 degrees."
+  expect last_line(["bend 90 50 outside", "thickness 20"])
+    == "Refused: B1 curves across 31905 µm, more than the die's opening of 16000 µm."
+  expect last_line(["bend 90 9 outside"])
+    == "Refused: B1 has too short a flange: X is 7003 µm, and these tools need 8001 µm."
+  expect last_line(["bend 90 50 outside lift 200"])
+    == "Refused: B1 needs R 301000 µm, outside the travel of 60000 to 250000 µm."
+}
+
+test "an unknown tool or bend is a mistake" {
+  var session = session_after([])
+  expect session.answer("die P88-R3") fails Mistake {
+    message: `the shop has no die named "P88-R3". Type tools for the list`,
+  }
+
+  expect session.answer("remove B1") fails Mistake { message: "there's no bend B1" }
+}
+
+test "a new part starts from nothing" {
+  expect session_after(["bend 90 50 outside", "new"]) == Session.new(sample_shop())
+}
+
+test "help lists every command" {
+  var session = session_after([])
+  help = session.answer("help")
+  expect command.Verb.all.all(verb => help.contains(verb.usage()))
+}
