@@ -1,6 +1,6 @@
 // Answers one typed line at a time. It uses no ports, so it's the same at a terminal and in a pipe.
 import ./command { Command, Mistake, bend_name }
-import ./reach
+import ./reach { Plan }
 import ./report
 import ./setup { NoSuchBend, Setup }
 import ./shop { Shop }
@@ -51,13 +51,18 @@ fn no_such_tool(kind: Str, name: Str) -> Mistake {
   Mistake { message: "the shop has no {kind} named \"{name}\". Type tools for the list" }
 }
 
-fn Session.describe(self) -> Text {
-  bends = @setup.bends
-  if bends.is_empty() { return report.incomplete(@setup) }
-  tooling = @setup.tooling() else return report.incomplete(@setup)
+// Returns none until the setup has its tooling and a bend.
+fn Session.plan(self) -> Plan? {
+  if @setup.bends.is_empty() { return none }
+  reach.plan(@shop.gauge, try @setup.tooling(), @setup.bends)
+}
 
-  match reach.plan(@shop.gauge, tooling, bends) {
-    :ready(positions) => report.ready(tooling, bends, positions)
-    :refused(obstacles) => report.refused(@shop.gauge, tooling, bends, obstacles)
+pub fn Session.is_refused(self) -> Bool { @plan() is some(:refused(_)) }
+
+fn Session.describe(self) -> Text {
+  (some(tooling), some(plan)) = (@setup.tooling(), @plan()) else return report.incomplete(@setup)
+  match plan {
+    :ready(positions) => report.ready(tooling, @setup.bends, positions)
+    :refused(obstacles) => report.refused(@shop.gauge, tooling, @setup.bends, obstacles)
   }
 }

@@ -1,6 +1,6 @@
 #!/bin/sh
 set -eu
-# Runs the built program, $PROGRAM, in an empty folder.
+# Pipes setups through the built program, $PROGRAM. It runs in an empty folder.
 
 cat > shop.txt <<END
 gauge x 5 to 600 r 60 to 250
@@ -8,5 +8,16 @@ punch P88 angle 88 radius 0.8
 die V16 angle 88 opening 16 height 100
 END
 
-"$PROGRAM" shop.txt > out
-grep -q '^V16  *88  *16  *100$' out
+tooling() { printf 'thickness 2\npunch P88\ndie V16\n'; }
+
+{ tooling; echo 'bend 90 50 outside'; echo 'bend 90 48 inside'; } | "$PROGRAM" shop.txt > out
+[ "$(tail -n 2 out | grep -c ' 48003  101000$')" = 2 ]
+
+code=0
+{ tooling; echo 'bend 90 700 outside'; } | "$PROGRAM" shop.txt > out || code=$?
+[ "$code" = 1 ]
+tail -n 1 out | grep -q '^Refused: B1 needs X 698003 '
+
+# Far more bends than any part has. The whole setup is printed after each.
+{ tooling; yes 'bend 90 50 outside' | head -n 500; } | "$PROGRAM" shop.txt > out
+tail -n 1 out | grep -q '^ 500  B500 .* 48003  101000$'
