@@ -11,6 +11,7 @@ pub table Verb | arguments: Str                           | purpose: Str {
   flange       | "BEND MM outside|inside"                 | "change a bend's flange"
   change       | "BEND ANGLE MM outside|inside [lift MM]" | "retype a whole bend"
   remove       | "BEND"                                   | "remove a bend"
+  order        | "BEND BEND ..."                          | "put all the bends in a new order"
   show         | ""                                       | "print the positions"
   tools        | ""                                       | "list the shop's tools"
   new          | ""                                       | "start another part"
@@ -28,6 +29,7 @@ pub type Command =
   | flange(BendNumber, Flange)
   | change(BendNumber, Bend)
   | remove(BendNumber)
+  | order(List<BendNumber>)
   | show
   | tools
   | new
@@ -59,6 +61,7 @@ fn parse_arguments(verb: Verb, words: [Str]) -> Command {
     (:flange, [name, length, side]) => :flange(parse_bend_name(name), parse_flange(length, side))
     (:change, [name, ..]) => :change(parse_bend_name(name), parse_bend(verb, words[1..]))
     (:remove, [name]) => :remove(parse_bend_name(name))
+    (:order, [_, ..]) => :order(words.map(name => parse_bend_name(name)))
     (:show, []) => :show
     (:tools, []) => :tools
     (:new, []) => :new

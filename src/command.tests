@@ -14,6 +14,7 @@ test "each command's words go in their places" {
   expect parse("flange B12 40 inside") == :flange(12, Flange { length: 40, side: :inside })
   expect parse("change B2 100 30 outside lift 4") == :change(2, bend_of(30, angle: 100, lift: 4))
   expect parse("remove B3") == :remove(3)
+  expect parse("order B2 B1") == :order([2, 1])
 }
 
 test "case and spacing don't matter" {

@@ -2,7 +2,7 @@
 import ./command { Command, Mistake, bend_name }
 import ./reach { Plan }
 import ./report
-import ./setup { NoSuchBend, Setup }
+import ./setup { BadOrder, NoSuchBend, Setup }
 import ./shop { Shop }
 
 pub type Session {
@@ -34,6 +34,9 @@ fn Session.run(edit self, typed: Command) -> Text {
     :flange(number, flange) => @setup.set_flange(number, flange)
     :change(number, bend) => @setup.change(number, bend)
     :remove(number) => @setup.remove(number)
+    :order(order) => @setup.reorder(order) catch BadOrder(_) {
+      fail Mistake { message: "an order has to name every bend once" }
+    }
     :new => @setup = Setup.new()
     :show => {}
     :tools => return report.tools(@shop)

@@ -81,3 +81,17 @@ test "help lists every command" {
   help = session.answer("help")
   expect command.Verb.all.all(verb => help.contains(verb.usage()))
 }
+
+test "a bend takes its name and its position with it to a new step" {
+  var session = session_after(["bend 90 20 outside", "bend 90 30 outside lift 1", "order B2 B1"])
+  expect session.answer("flange B1 25 outside") == """
+    2 mm sheet, punch P88-R0.8, die V16
+    step  bend  angle  flange (mm)  side     lift (mm)  X (µm)  R (µm)
+       1  B2       90           30  outside          1   28003  102000
+       2  B1       90           25  outside          0   23003  101000
+
+    """
+  expect session.answer("order B1") fails Mistake {
+    message: "an order has to name every bend once",
+  }
+}

@@ -17,6 +17,9 @@ pub type Setup {
 
 pub data NoSuchBend { number: BendNumber }
 
+// An order that leaves out a bend, or has one twice.
+pub data BadOrder {}
+
 pub fn Setup.new() -> Setup { Setup {} }
 
 // Returns none until the thickness, the punch and the die have all been given.
@@ -32,6 +35,8 @@ pub fn Setup.add(edit self, bend: Bend) {
 }
 
 pub fn Setup.change(edit self, number: BendNumber, bend: Bend) {
+  claim if fails { identical(self, old self) }
+
   edit stored = @bends.get(number) else fail NoSuchBend { number }
   stored = bend
 }
@@ -40,6 +45,7 @@ pub fn Setup.set_flange(edit self, number: BendNumber, flange: Flange) {
   claim succeeds == (old @bends).has(number)
   claim @bends.keys() == (old @bends).keys()
   claim if succeeds { @bends[number] == Bend { ..(old @bends)[number], flange } }
+  claim if fails { identical(self, old self) }
 
   edit stored = @bends.get(number) else fail NoSuchBend { number }
   stored.flange = flange
@@ -48,6 +54,23 @@ pub fn Setup.set_flange(edit self, number: BendNumber, flange: Flange) {
 pub fn Setup.remove(edit self, number: BendNumber) {
   if not @bends.has(number) { fail NoSuchBend { number } }
   @bends.retain((other, _) => other != number)
+}
+
+pub fn Setup.reorder(edit self, order: [BendNumber]) {
+  // Maps are equal whatever their order, so this says that no bend is lost, added or altered.
+  claim @bends == old @bends
+  claim if succeeds { @bends.keys() == order }
+  claim if fails { identical(self, old self) }
+
+  var reordered = Bends()
+  for number in order {
+    bend = @bends.get(number) else fail NoSuchBend { number }
+    if reordered.has(number) { fail BadOrder {} }
+    reordered[number] = bend
+  }
+
+  if not @bends.all((number, _) => reordered.has(number)) { fail BadOrder {} }
+  @bends = reordered
 }
 
 // Changing one bend's flange moves no other bend's X, and no R at all. `reach.plan` claims that

@@ -45,3 +45,23 @@ test "a bend that isn't there can't be edited" {
   expect setup.remove(4) fails NoSuchBend { number: 4 }
   expect setup == three_bends()
 }
+
+test "an order is accepted just when it has every bend once" {
+  order: List<Int> = [each(1..=3), each(1..=3), each(1..=3)]
+  numbers = order.map(number => BendNumber(number))
+  var setup = three_bends()
+  if order.sorted() == [1, 2, 3] {
+    setup.reorder(numbers)
+    expect setup.numbers() == order
+  } else {
+    expect setup.reorder(numbers) fails BadOrder {}
+    expect setup.numbers() == [1, 2, 3]
+  }
+}
+
+test "an order can't drop or invent a bend" {
+  var setup = three_bends()
+  expect setup.reorder([2, 1]) fails BadOrder {}
+  expect setup.reorder([1, 2, 3, 1]) fails BadOrder {}
+  expect setup.reorder([1, 2, 3, 4]) fails NoSuchBend { number: 4 }
+}
