@@ -1,12 +1,14 @@
 // backgauge SHOP
 //
-// Exits with 1 if the last setup was refused or a line had a mistake in it, and with 2 if the shop
-// file, the input or the output can't be used.
+// Exits with 1 if the last setup was refused or a piped line had a mistake in it, and with 2 if the
+// shop file, the input or the output can't be used.
 import cli
 import io
 import printf
 import system
+import terminal { NoTerminal }
 import ./command { Mistake }
+import ./keyboard
 import ./session { Session }
 import ./shop
 
@@ -35,6 +37,15 @@ fn read_lines(edit session: Session) -> Int {
   mistakes
 }
 
+// Returns false if piped input had a mistake. Someone at a terminal has already seen theirs.
+fn converse(edit session: Session) -> Bool {
+  if not Terminal.is_terminal(:input) { return read_lines(edit session) == 0 }
+
+  io.print_error("Backgauge setup. Type lengths in mm, or help for the commands.")
+  keyboard.run(edit session) catch NoTerminal(_) { _ = read_lines(edit session) }
+  true
+}
+
 fn report_error(message: Str) -> u8 { io.report(2, "backgauge: {system.unquoted_line(message)}") }
 
 fn main() -> u8 {
@@ -43,6 +54,6 @@ fn main() -> u8 {
   machine = shop.parse(listing) catch e { return report_error("in the shop file, {e.message}") }
 
   var session = Session.new(machine)
-  mistakes = read_lines(edit session) catch e { return report_error("{e}") }
-  if mistakes > 0 or session.is_refused() { 1 } else { 0 }
+  is_clean = converse(edit session) catch e { return report_error("{e}") }
+  if is_clean and not session.is_refused() { 0 } else { 1 }
 }

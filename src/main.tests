@@ -1,5 +1,6 @@
 // These tests run the real main on a simulated machine.
-import server/scenarios { CommandResult, becomes_true, run_command, start_command }
+import extra/tui
+import server/scenarios { CommandResult, HostProcess, becomes_true, run_command, start_command }
 import ./samples { shop_file }
 
 fn in_shop(scene: fn()) {
@@ -80,5 +81,67 @@ test "each line is answered before the next is read" with scenarios {
     expect becomes_true(1s, () => process.stdout() == "Still needed: punch, die, bend.\n")
     process.type_text("quit\n")
     expect process.wait_for_exit(1s) == 0
+  })
+}
+
+// The terminal's rows, without those that are blank.
+fn screen(console: HostProcess) -> Text {
+  var pane = tui.Pane.new(80, 24, 0)
+  _ = pane.push(console.terminal_output().bytes)
+  pane.frame(0)
+    .text()
+    .lines()
+    .map(row => row.trim_end())
+    .filter(row => not row.is_empty())
+    .join("\n")
+}
+
+// Types the keys, and waits for the screen to end with the text.
+fn press(console: HostProcess, keys: Str, expected: Str) {
+  console.type_text(keys)
+  _ = becomes_true(1s, () => screen(console).ends_with(expected))
+  expect screen(console).last_bytes(expected.size) == expected
+}
+
+fn open_console(lines: Str = "") -> HostProcess {
+  console = start_command("shop.txt", has_terminal: true)
+  press(console, lines.replace("\n", "\r"), "\nbackgauge>")
+  console
+}
+
+test "Tab completes a tool's name" with scenarios {
+  in_shop(() => {
+    console = open_console()
+    press(console, "punch go\t", "backgauge> punch Gooseneck")
+    press(console, "\r", "Still needed: thickness, die, bend.\nbackgauge>")
+  })
+}
+
+test "a typo or Ctrl-C loses only the line, and Ctrl-D leaves" with scenarios {
+  in_shop(() => {
+    console = open_console(tooling_lines)
+    press(console, "die\u{3}", "\nbackgauge>")
+    press(console, "thickness\r", "error: expected thickness MM\nbackgauge>")
+    press(console, "bend 90 50 outside\r", "48003  101000\nbackgauge>")
+    console.type_text("\u{4}")
+    expect console.wait_for_exit(1s) == 0
+  })
+}
+
+test "pasted lines run one by one, as far as a mistake" with scenarios {
+  in_shop(() => {
+    console = open_console()
+    paste = "\u{1b}[200~thickness 2\rdie V8\rshow all\rpunch Acute30\u{1b}[201~\r"
+    press(console, paste, "error: expected show\nEverything after line 3 was skipped.\nbackgauge>")
+    press(console, "show\r", "Still needed: punch, bend.\nbackgauge>")
+  })
+}
+
+test "a terminal that can't be drawn on gets plain lines" with scenarios {
+  in_shop(() => {
+    console = start_command("TERM=dumb shop.txt", has_terminal: true)
+    press(console, "thickness 2\r", "Still needed: punch, die, bend.")
+    console.type_text("oops\rquit\r")
+    expect console.wait_for_exit(1s) == 0
   })
 }

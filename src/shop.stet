@@ -23,6 +23,10 @@ pub fn Shop.punch(self, name: Str) -> Punch? {
 
 pub fn Shop.die(self, name: Str) -> Die? { @dies.first_where(die => is_same_name(die.name, name)) }
 
+pub fn Shop.punch_names(self) -> List<Text> { @punches.map(punch => punch.name) }
+
+pub fn Shop.die_names(self) -> List<Text> { @dies.map(die => die.name) }
+
 fn is_same_name(a: Str, b: Str) -> Bool { unicode.name_key(a) == unicode.name_key(b) }
 
 pub data BadShop { message: Text }
