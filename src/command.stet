@@ -1,7 +1,7 @@
 // The lines that an operator can type.
 import ./geometry { Flange, Side }
 import ./reach { Bend, BendNumber }
-import ./units { Length, Offset }
+import ./units { Length, Offset, as_typed }
 
 pub table Verb | arguments: Str                           | purpose: Str {
   thickness    | "MM"                                     | "set the sheet's thickness"
@@ -103,3 +103,9 @@ fn parse_bend_name(word: Str) -> BendNumber {
 }
 
 pub fn bend_name(number: BendNumber) -> Text { "B{Int(number)}" }
+
+// The words that `bend` and `change` take for this bend.
+pub fn bend_arguments(bend: Bend) -> Text {
+  lift = if bend.lift == 0 { "" } else { " lift {as_typed(bend.lift)}" }
+  "{as_typed(bend.angle)} {as_typed(bend.flange.length)} {bend.flange.side.name}{lift}"
+}

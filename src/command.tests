@@ -51,3 +51,7 @@ test "any words after any verb are read or rejected, with no panic" (
 ) {
   _ = mistake("{verb.name} {words.join(" ")}")
 }
+
+test "a bend's words read back as that bend" (bend: Bend) {
+  expect parse("bend {bend_arguments(bend)}") == :bend(bend)
+}

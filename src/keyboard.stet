@@ -1,11 +1,12 @@
-// The console at a terminal, with a line editor.
+// The console at a terminal, with a line editor and menus.
 import io
 import printf
-import screen_io { ScreenIo }
+import screen_io { Interrupted, ScreenIo }
 import terminal
 import extra/prompt
-import ./command { Mistake }
+import ./command { Mistake, Verb, bend_name }
 import ./completion
+import ./reach { Bends }
 import ./session { Session }
 
 // Fails with NoTerminal, before it has read anything, if the terminal can't be drawn on.
@@ -27,7 +28,8 @@ pub fn run(edit session: Session) {
 // A paste may have several lines. They stop at a mistake, so that it doesn't scroll out of sight.
 fn answer_lines(edit session: Session, text: Str) {
   lines = text.lines()
-  for index, line in lines {
+  for index, typed in lines {
+    line = fill_from_menus(session, typed) else return
     reply = session.answer(line) catch Mistake(mistake) {
       io.print_error("error: {printf.replace_control_chars(mistake.message)}")
       if index + 1 < lines.size {
@@ -40,4 +42,39 @@ fn answer_lines(edit session: Session, text: Str) {
     io.write_stdout(reply)
     if session.has_quit { return }
   }
+}
+
+// Turns a bare `punch`, `die` or `order` into a whole command, and leaves any other line as it is.
+// Returns none if the operator backs out of a menu.
+fn fill_from_menus(session: Session, line: Str) -> Text? {
+  match Verb.from_name(line.trim().lower_ascii()) {
+    some(:punch) => "punch {try choose_name("Punch", session.shop.punch_names())}"
+    some(:die) => "die {try choose_name("Die", session.shop.die_names())}"
+    some(:order) if not session.setup.bends.is_empty() => {
+      "order {(try choose_order(session.setup.bends)).join(" ")}"
+    }
+    else => line
+  }
+}
+
+fn choose_name(question: Str, names: [Text]) -> Text? { names[try choose(question, names)] }
+
+// Asks for the bend at each step but the last, and returns their names.
+fn choose_order(bends: Bends) -> List<Text>? {
+  var left = bends.keys(), order = List<Text>()
+  while not left.is_empty() {
+    labels = left.map(number => "{bend_name(number)}: {command.bend_arguments(bends[number])}")
+    index = if left.size == 1 { 0 } else { try choose("Step {order.size + 1}", labels) }
+    order.push(bend_name(left.remove(index)))
+  }
+
+  order
+}
+
+// Returns none at Esc or Ctrl-C.
+fn choose(question: Str, choices: [Text]) -> Size? {
+  var menu = prompt.Menu.new(question, choices)
+  terminal.prompt(screen => with ScreenIo = screen {
+    menu.select() catch Interrupted(_) { none }
+  })
 }

@@ -145,3 +145,58 @@ test "a terminal that can't be drawn on gets plain lines" with scenarios {
     expect console.wait_for_exit(1s) == 0
   })
 }
+
+const three_bends = "bend 90 20 outside\nbend 90 30 outside\nbend 90 40 outside\n"
+const down = "\u{1b}[B"
+
+test "a menu picks a tool" with scenarios {
+  in_shop(() => {
+    console = open_console(tooling_lines + three_bends)
+    press(console, "die\r", "V40")
+    press(console, "v8\r", "\nbackgauge>")
+    press(console, "punch\r", "Acute30")
+    press(console, "{down}{down}\r", "\nbackgauge>")
+    expect screen(console).contains("2 mm sheet, punch Gooseneck, die V8")
+  })
+}
+
+test "menus put the bends in order" with scenarios {
+  in_shop(() => {
+    console = open_console(tooling_lines + three_bends)
+    press(console, "order\r", "B3: 90 40 outside")
+    press(console, "{down}{down}\r", "B2: 90 30 outside")
+    press(
+      console,
+      "\r",
+      """
+           1  B3       90           40  outside          0   38003  101000
+           2  B1       90           20  outside          0   18003  101000
+           3  B2       90           30  outside          0   28003  101000
+        backgauge>
+        """,
+    )
+  })
+}
+
+test "Esc or Ctrl-C partway through the menus leaves the order alone" with scenarios {
+  in_shop(() => {
+    console = open_console(tooling_lines + three_bends)
+    press(console, "order\r", "B3: 90 40 outside")
+    press(console, "{down}{down}\r", "B2: 90 30 outside")
+    press(console, each("\u{1b}", "\u{3}"), "\nbackgauge>")
+    press(
+      console,
+      "show\r",
+      "3  B3       90           40  outside          0   38003  101000\nbackgauge>",
+    )
+  })
+}
+
+test "a signal ends the console, even in a menu" with scenarios {
+  in_shop(() => {
+    console = open_console()
+    press(console, "die\r", "V40")
+    console.signal(:term)
+    expect console.wait_for_exit(1s) == 143
+  })
+}

@@ -88,6 +88,7 @@ pub fn help() -> Text {
   notes = """
     ANGLE is in degrees between the legs, where 180 would be flat. BEND is a name such as B1.
     A flange runs from whatever touches the finger to the bend. A lift raises the finger.
+    At a terminal, Tab completes a name, and punch, die or order by itself opens a menu.
     """
   "{unicode.format_table(commands, [])}\n{notes}\n"
 }
