@@ -18,10 +18,27 @@ pub fn run(edit session: Session) {
     })
 
     match entry {
-      :text(text) => answer_lines(edit session, text)
+      :text(text) => {
+        before = copy session.setup
+        answer_lines(edit session, text)
+        if session.setup != before and not session.has_quit { offer_edit(session, edit editor) }
+      }
       :interrupted => {}
       :eof => break
     }
+  }
+}
+
+// If the setup is refused, offers to put the first bend at fault on the next line, to be edited.
+fn offer_edit(session: Session, edit editor: prompt.Input) {
+  number = session.first_refused() else return
+  name = bend_name(number)
+  wants_edit = terminal.prompt(screen => with ScreenIo = screen {
+    prompt.confirm("Edit {name} now?", true) catch Interrupted(_) { false }
+  })
+
+  if wants_edit {
+    editor.set_text("change {name} {command.bend_arguments(session.setup.bends[number])}")
   }
 }
 

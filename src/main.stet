@@ -55,5 +55,5 @@ fn main() -> u8 {
 
   var session = Session.new(machine)
   is_clean = converse(edit session) catch e { return report_error("{e}") }
-  if is_clean and not session.is_refused() { 0 } else { 1 }
+  if is_clean and session.first_refused() is none { 0 } else { 1 }
 }

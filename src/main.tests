@@ -200,3 +200,25 @@ test "a signal ends the console, even in a menu" with scenarios {
     expect console.wait_for_exit(1s) == 143
   })
 }
+
+test "a refused bend is offered for editing" with scenarios {
+  in_shop(() => {
+    console = open_console(tooling_lines + three_bends)
+    press(console, "flange B2 700 inside\r", "to 600000 µm.\nEdit B2 now? [Y/n]")
+    press(console, "\r", "backgauge> change B2 90 700 inside")
+    press(console, "{"\u{7f}".repeat(8)} inside\r", "38003  101000\nbackgauge>")
+    expect screen(console)
+      .contains("2  B2       90           70  inside           0   70003  101000")
+  })
+}
+
+test "declining the edit leaves the setup refused" with scenarios {
+  in_shop(() => {
+    console = open_console(tooling_lines)
+    press(console, "bend 90 50 outside lift -2\r", "Edit B1 now? [Y/n]")
+    press(console, each("n\r", "\u{3}"), "\nbackgauge>")
+    press(console, "show\r", "below the die's shoulder at 100000 µm.\nbackgauge>")
+    console.type_text("quit\r")
+    expect console.wait_for_exit(1s) == 1
+  })
+}

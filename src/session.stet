@@ -1,6 +1,6 @@
 // Answers one typed line at a time. It uses no ports, so it's the same at a terminal and in a pipe.
 import ./command { Command, Mistake, bend_name }
-import ./reach { Plan }
+import ./reach { BendNumber, Plan }
 import ./report
 import ./setup { BadOrder, NoSuchBend, Setup }
 import ./shop { Shop }
@@ -60,7 +60,11 @@ fn Session.plan(self) -> Plan? {
   reach.plan(@shop.gauge, try @setup.tooling(), @setup.bends)
 }
 
-pub fn Session.is_refused(self) -> Bool { @plan() is some(:refused(_)) }
+// Returns the earliest bend that can't be reached, or none if the setup isn't refused.
+pub fn Session.first_refused(self) -> BendNumber? {
+  :refused(obstacles) = try @plan() else return none
+  obstacles.key_at(0)
+}
 
 fn Session.describe(self) -> Text {
   (some(tooling), some(plan)) = (@setup.tooling(), @plan()) else return report.incomplete(@setup)
