@@ -86,9 +86,10 @@ pub fn help() -> Text {
   for verb in Verb.all { commands.push([verb.usage(), verb.purpose]) }
 
   notes = """
-    ANGLE is in degrees between the legs, where 180 would be flat. BEND is a name such as B1.
-    A flange runs from whatever touches the finger to the bend. A lift raises the finger.
-    At a terminal, Tab completes a name, and punch, die or order by itself opens a menu.
+    ANGLE is in degrees between the legs, where 180 would be flat.
+    BEND is a name such as B1. A lift raises the finger, or lowers it if negative.
+    A flange runs from the edge or face that touches the finger to the bend.
+    At a terminal, Tab completes names, and punch, die or order alone opens a menu.
     """
   "{unicode.format_table(commands, [])}\n{notes}\n"
 }

@@ -76,10 +76,11 @@ test "a new part starts from nothing" {
   expect session_after(["bend 90 50 outside", "new"]) == Session.new(sample_shop())
 }
 
-test "help lists every command" {
+test "help lists every command, and fits in 80 columns" {
   var session = session_after([])
   help = session.answer("help")
   expect command.Verb.all.all(verb => help.contains(verb.usage()))
+  expect help.lines().all(line => line.size <= 80)
 }
 
 test "a bend takes its name and its position with it to a new step" {
