@@ -29,3 +29,17 @@ brake should confirm them, with a test bend, before the numbers are trusted.
    that can be reached is never refused.
 5. Changing one bend's flange changes only that bend's X.
 6. Reordering never loses, repeats or alters a bend.
+
+## Other rules
+- A refused edit is kept, so that a setup can be mended over several lines. A line with a mistake in
+  it, such as an unknown tool, is reported on standard error and dropped.
+- Piped input goes on after a mistake. A paste at a terminal stops at one.
+- Each refused bend gets one reason, and the tools' limits come before the gauge's.
+- A bend keeps its name when it's moved, and a removed bend's name isn't used again until `new`.
+- `new` forgets the thickness and the tools as well as the bends. Nothing is saved between runs.
+- `change` replaces the whole bend, so a lift that isn't retyped goes back to 0.
+- Commands and names can be typed in either case. A tool's name is one word.
+- A line that starts with # is skipped, in the shop file and at the console.
+- Lengths have up to 3 decimals and go up to a kilometre, and angles have up to 2. More decimals are
+  rejected, and never rounded.
+- The ends of the travel can be reached, and R may be level with the shoulder.
