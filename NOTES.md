@@ -34,7 +34,9 @@ brake should confirm them, with a test bend, before the numbers are trusted.
 - A refused edit is kept, so that a setup can be mended over several lines. A line with a mistake in
   it, such as an unknown tool, is reported on standard error and dropped.
 - Piped input goes on after a mistake. A paste at a terminal stops at one.
-- Each refused bend gets one reason, and the tools' limits come before the gauge's.
+- Each refused bend gets one reason, and the tools' limits come before the gauge's. It's the first
+  of these that applies: sharper than the punch, sharper than the die, wider than the die, too short
+  a flange, R below the shoulder, X outside the travel, and R outside the travel.
 - A bend keeps its name when it's moved, and a removed bend's name isn't used again until `new`.
 - `new` forgets the thickness and the tools as well as the bends. Nothing is saved between runs.
 - `change` replaces the whole bend, so a lift that isn't retyped goes back to 0.

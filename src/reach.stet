@@ -18,9 +18,9 @@ pub type Obstacle =
   | sharper_than_punch
   | sharper_than_die
   | wider_than_die(width: Millimetres)
-  | x_outside_travel(x: Millimetres)
   | flange_too_short(x: Millimetres, shortest: Millimetres)
   | below_shoulder(r: Millimetres)
+  | x_outside_travel(x: Millimetres)
   | r_outside_travel(r: Millimetres)
 
 pub type Plan = ready(Map<BendNumber, Position>) | refused(Map<BendNumber, Obstacle>)
@@ -30,20 +30,21 @@ pub fn position(tooling: Tooling, bend: Bend) -> Position {
   Position { x: gauge_x(tooling, bend.angle, bend.flange), r: gauge_r(tooling, bend.lift) }
 }
 
-// Returns the first reason why the bend can't be made at this position, if there is one.
+// Returns the first reason why the bend can't be made at this position, if there is one. The tools'
+// limits come before the gauge's.
 fn obstacle(gauge: Gauge, tooling: Tooling, angle: Angle, at: Position) -> Obstacle? {
   if angle < tooling.punch.angle { return :sharper_than_punch }
   if angle < tooling.die.angle { return :sharper_than_die }
 
   bend = curve(tooling, angle)
   if bend.width > tooling.die.opening { return :wider_than_die(bend.width) }
-  if not gauge.x.has(at.x) { return :x_outside_travel(at.x) }
 
   // The flange has to pass the die's rear shoulder, and be long enough for its half of the curve.
   shortest = max(tooling.die.opening.div(2, :down) + 0.001, bend.half_allowance)
   if at.x < shortest { return :flange_too_short(at.x, shortest) }
-
   if at.r < tooling.die.height { return :below_shoulder(at.r) }
+
+  if not gauge.x.has(at.x) { return :x_outside_travel(at.x) }
   if not gauge.r.has(at.r) { return :r_outside_travel(at.r) }
   none
 }

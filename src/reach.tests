@@ -22,7 +22,6 @@ test "X may be at either end of the travel, and no further" {
   expect refusal(bend_of(21.997), gauge: gauge) is none
   expect refusal(bend_of(601.997), gauge: gauge) is none
   expect refusal(bend_of(601.998), gauge: gauge) == :x_outside_travel(600.001)
-  expect refusal(bend_of(1), gauge: gauge) == :x_outside_travel(-0.997)
 }
 
 test "R may be level with the shoulder, and no lower" {
@@ -57,6 +56,19 @@ test "a flange has to hold its half of a wide curve" {
 
 test "20 mm typed for 2.0 doesn't fit in the die" {
   expect refusal(bend_of(50), sample_tooling(20)) == :wider_than_die(31.905)
+}
+
+test "the tools' limits come before the gauge's" {
+  // Each of these is outside the travel too, in X, in R or in both.
+  expect refusal(bend_of(1)) == :flange_too_short(-0.997, 8.001)
+  expect refusal(bend_of(9, lift: 200)) == :flange_too_short(7.003, 8.001)
+  expect refusal(bend_of(each(50, 700), lift: -50)) == :below_shoulder(51)
+  expect refusal(bend_of(700, lift: -2)) == :below_shoulder(99)
+
+  far = bend_of(700, lift: 200)
+  expect refusal(Bend { ..far, angle: 45 }) == :sharper_than_punch
+  expect refusal(Bend { ..far, angle: 45 }, sample_tooling(punch: "Acute30")) == :sharper_than_die
+  expect refusal(far, sample_tooling(20)) == :wider_than_die(31.905)
 }
 
 test "a refusal names each bend at fault, and no other" {
