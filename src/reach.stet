@@ -57,8 +57,38 @@ spec fn can_reach(gauge: Gauge, tooling: Tooling, bend: Bend) -> Bool {
     and at.r >= tooling.die.height
     and bend.angle >= max(tooling.punch.angle, tooling.die.angle)
     and curve(tooling, bend.angle).width <= tooling.die.opening
-    and at.x * 2 > tooling.die.opening
-    and at.x >= curve(tooling, bend.angle).half_allowance
+    and is_long_enough(tooling, bend.angle, at.x)
+}
+
+// Whether this is the reason to give for the bend. It has to be true, with the right numbers in it,
+// and no reason that NOTES.md puts ahead of it may be true as well.
+spec fn is_first_reason(gauge: Gauge, tooling: Tooling, bend: Bend, reason: Obstacle) -> Bool {
+  (at, shape, die) = (position(tooling, bend), curve(tooling, bend.angle), tooling.die)
+  suits_punch = bend.angle >= tooling.punch.angle
+  suits_both = suits_punch and bend.angle >= die.angle
+  fits_die = suits_both and shape.width <= die.opening
+  lies_on_die = fits_die and is_long_enough(tooling, bend.angle, at.x)
+  tools_allow = lies_on_die and at.r >= die.height
+  x_in_travel = gauge.x.low <= at.x <= gauge.x.high
+
+  match reason {
+    :sharper_than_punch => not suits_punch
+    :sharper_than_die => suits_punch and not suits_both
+    :wider_than_die(width) => suits_both and not fits_die and width == shape.width
+    :flange_too_short(x, shortest) => fits_die
+      and not lies_on_die
+      and x == at.x
+      and is_long_enough(tooling, bend.angle, shortest)
+      and not is_long_enough(tooling, bend.angle, shortest - 0.001)
+    :below_shoulder(r) => lies_on_die and not tools_allow and r == at.r
+    :x_outside_travel(x) => tools_allow and not x_in_travel and x == at.x
+    :r_outside_travel(r) =>
+      tools_allow and x_in_travel and not (gauge.r.low <= r <= gauge.r.high) and r == at.r
+  }
+}
+
+spec fn is_long_enough(tooling: Tooling, angle: Angle, x: Millimetres) -> Bool {
+  x * 2 > tooling.die.opening and x >= curve(tooling, angle).half_allowance
 }
 
 pub fn plan(gauge: Gauge, tooling: Tooling, bends: Bends) -> Plan {
@@ -85,6 +115,17 @@ pub fn plan(gauge: Gauge, tooling: Tooling, bends: Bends) -> Plan {
       and every number, bend in bends { obstacles.has(number) != can_reach(gauge, tooling, bend) }
   }
 
+  // Each of those bends gets the right reason.
+  claim if result is :refused(obstacles) {
+    every number, reason in obstacles { is_first_reason(gauge, tooling, bends[number], reason) }
+  }
+
+  // The refusal starts with the one that would be made first.
+  claim if result is :refused(obstacles) {
+    bends.position(obstacles.key_at(0)) is some(first)
+      and every step in 0..first { can_reach(gauge, tooling, bends.value_at(step)) }
+  }
+
   var positions = Map<BendNumber, Position>(), obstacles = Map<BendNumber, Obstacle>()
   for number, bend in bends {
     invariant every done, each_bend in bends {
@@ -95,6 +136,10 @@ pub fn plan(gauge: Gauge, tooling: Tooling, bends: Bends) -> Plan {
           and (obstacles.has(done) or positions.get(done) == position(tooling, each_bend))
       }
     }
+
+    invariant obstacles.is_empty()
+      or (bends.position(obstacles.key_at(0)) is some(first)
+        and every step in 0..first { can_reach(gauge, tooling, bends.value_at(step)) })
 
     at = position(tooling, bend)
     match obstacle(gauge, tooling, bend.angle, at) {
