@@ -37,6 +37,8 @@ brake should confirm them, with a test bend, before the numbers are trusted.
 - Each refused bend gets one reason, and the tools' limits come before the gauge's. It's the first
   of these that applies: sharper than the punch, sharper than the die, wider than the die, too short
   a flange, R below the shoulder, X outside the travel, and R outside the travel.
+- At a terminal, a line that changes the setup and leaves it refused is followed by an offer to edit
+  the refused bend that would be made first.
 - A bend keeps its name when it's moved, and a removed bend's name isn't used again until `new`.
 - `new` forgets the thickness and the tools as well as the bends. Nothing is saved between runs.
 - `change` replaces the whole bend, so a lift that isn't retyped goes back to 0.

@@ -21,7 +21,8 @@ pub fn run(edit session: Session) {
       :text(text) => {
         before = copy session.setup
         answer_lines(edit session, text)
-        if session.setup != before and not session.has_quit { offer_edit(session, edit editor) }
+        is_edited = not session.setup.is_same_as(before)
+        if is_edited and not session.has_quit { offer_edit(session, edit editor) }
       }
       :interrupted => {}
       :eof => break

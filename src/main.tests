@@ -212,6 +212,20 @@ test "a refused bend is offered for editing" with scenarios {
   })
 }
 
+test "of several refused bends, the one that's made first is offered" with scenarios {
+  in_shop(() => {
+    // All three flanges are too short for this die. B2 comes first, and is neither B1 nor B3.
+    short_bends = "bend 90 20 outside\nbend 90 21 outside lift 1\nbend 90 22 outside\n"
+    console = open_console("{tooling_lines}{short_bends}order B2 B3 B1\n")
+    press(console, "die V40\r", "Edit B2 now? [Y/n]")
+    press(console, "\r", "backgauge> change B2 90 21 outside lift 1")
+    press(console, "\u{3}", "\nbackgauge>")
+    press(console, "flange B2 50 outside\r", "Edit B3 now? [Y/n]")
+    press(console, "n\r", "\nbackgauge>")
+    press(console, "order B2 B1 B3\r", "Edit B1 now? [Y/n]")
+  })
+}
+
 test "declining the edit leaves the setup refused" with scenarios {
   in_shop(() => {
     console = open_console(tooling_lines)

@@ -50,7 +50,7 @@ fn obstacle(gauge: Gauge, tooling: Tooling, angle: Angle, at: Position) -> Obsta
 }
 
 // The same rules for the claims, with nothing shared but the geometry.
-spec fn can_reach(gauge: Gauge, tooling: Tooling, bend: Bend) -> Bool {
+pub spec fn can_reach(gauge: Gauge, tooling: Tooling, bend: Bend) -> Bool {
   at = position(tooling, bend)
   gauge.x.low <= at.x <= gauge.x.high
     and gauge.r.low <= at.r <= gauge.r.high

@@ -1,6 +1,6 @@
 // Answers one typed line at a time. It uses no ports, so it's the same at a terminal and in a pipe.
 import ./command { Command, Mistake, bend_name }
-import ./reach { BendNumber, Plan }
+import ./reach { BendNumber, Plan, can_reach }
 import ./report
 import ./setup { BadOrder, NoSuchBend, Setup }
 import ./shop { Shop }
@@ -62,6 +62,14 @@ fn Session.plan(self) -> Plan? {
 
 // Returns the earliest bend that can't be reached, or none if the setup isn't refused.
 pub fn Session.first_refused(self) -> BendNumber? {
+  claim match (@setup.tooling(), result) {
+    (none, _) => result is none
+    (some(tooling), none) => every _, bend in @setup.bends { can_reach(@shop.gauge, tooling, bend) }
+    (some(tooling), some(number)) => @setup.bends.position(number) is some(first)
+      and not can_reach(@shop.gauge, tooling, @setup.bends[number])
+      and every step in 0..first { can_reach(@shop.gauge, tooling, @setup.bends.value_at(step)) }
+  }
+
   :refused(obstacles) = try @plan() else return none
   obstacles.key_at(0)
 }

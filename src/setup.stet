@@ -27,6 +27,11 @@ pub fn Setup.tooling(self) -> Tooling? {
   Tooling { thickness: try @thickness, punch: try @punch, die: try @die }
 }
 
+// `==` alone would miss a new order, since Maps are equal whatever their order.
+pub fn Setup.is_same_as(self, other: Setup) -> Bool {
+  self == other and @bends.keys() == other.bends.keys()
+}
+
 pub fn Setup.add(edit self, bend: Bend) {
   claim @bends.values() == (old @bends).values() + [bend]
 
