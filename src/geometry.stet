@@ -64,7 +64,22 @@ pub fn gauge_x(tooling: Tooling, angle: Angle, flange: Flange) -> Millimetres {
 // R is the height above the table at which the finger touches the sheet. With no lift, that's the
 // middle of the edge of a sheet that lies on the die.
 pub fn gauge_r(tooling: Tooling, lift: Offset) -> Millimetres {
+  // If the middle falls between two micrometres, the finger takes the upper one.
+  claim tooling.thickness <= (result - lift - tooling.die.height) * 2 <= tooling.thickness + 0.001
+
+  // However thin the sheet is, only a negative lift can bring the finger down to the shoulder.
+  claim if lift >= 0 { result > tooling.die.height }
+
   tooling.die.height + tooling.thickness.div(2, :half_up) + lift
+}
+
+// A flange that's drawn longer moves the finger back by just as much.
+pub proof fn x_follows_the_flange(tooling: Tooling, angle: Angle, a: Flange, b: Flange) {
+  require a.side == b.side
+
+  claim if gauge_x(tooling, angle, a) returns from_a {
+    if gauge_x(tooling, angle, b) returns from_b { from_a - from_b == a.length - b.length }
+  }
 }
 
 // Matching dimensions give the same X, and no others do.

@@ -27,6 +27,8 @@ expect gauge_x(tooling_for(1, opening: 40, radius: 10), 90, outside(50)) == 47.2
 
 expect gauge_r(tooling_for(2), 0) == 101
 expect gauge_r(tooling_for(1.5), -0.25) == 100.5
+expect gauge_r(tooling_for(1.519), 0) == 100.76
+expect gauge_r(tooling_for(0.001), 0) == 100.001
 
 type Thickness = Length where it <= 6
 type Leg = Length where it <= 2000
