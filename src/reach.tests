@@ -54,6 +54,24 @@ test "a flange has to hold its half of a wide curve" {
   expect refusal(bend_of(28), tooling) is none
 }
 
+test "the half of the curve that a flange has to hold depends on the angle" {
+  // An outside dimension can be too short for the curve, though X is past the die's shoulder.
+  tooling = Tooling {
+    thickness: 1,
+    punch: Punch { name: "wide", angle: 30, radius: 7 },
+    die: sample_tooling(die: "V16-30").die,
+  }
+
+  expect refusal(bend_of(7.999, angle: 30), tooling) == :flange_too_short(9.816, 9.817)
+  expect refusal(bend_of(8, angle: 30), tooling) is none
+}
+
+test "a curve may be as wide as the die, and no wider" {
+  // At 120 degrees the curve is as wide as its outer radius, which is 2.56 mm plus the thickness.
+  expect refusal(bend_of(50, angle: 120), sample_tooling(13.44)) is none
+  expect refusal(bend_of(50, angle: 120), sample_tooling(13.441)) == :wider_than_die(16.001)
+}
+
 test "20 mm typed for 2.0 doesn't fit in the die" {
   expect refusal(bend_of(50), sample_tooling(20)) == :wider_than_die(31.905)
 }
