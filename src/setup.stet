@@ -34,12 +34,16 @@ pub fn Setup.is_same_as(self, other: Setup) -> Bool {
 
 pub fn Setup.add(edit self, bend: Bend) {
   claim @bends.values() == (old @bends).values() + [bend]
+  claim @bends.keys() == (old @bends).keys() + [old @next_number]
+  claim @next_number == old @next_number + 1
 
   @bends[@next_number] = bend
   @next_number += 1
 }
 
 pub fn Setup.change(edit self, number: BendNumber, bend: Bend) {
+  claim succeeds == (old @bends).has(number)
+  claim if succeeds { is_replaced(old @bends, @bends, number, bend) }
   claim if fails { identical(self, old self) }
 
   edit stored = @bends.get(number) else fail NoSuchBend { number }
@@ -48,8 +52,10 @@ pub fn Setup.change(edit self, number: BendNumber, bend: Bend) {
 
 pub fn Setup.set_flange(edit self, number: BendNumber, flange: Flange) {
   claim succeeds == (old @bends).has(number)
-  claim @bends.keys() == (old @bends).keys()
-  claim if succeeds { @bends[number] == Bend { ..(old @bends)[number], flange } }
+  claim if succeeds {
+    is_replaced(old @bends, @bends, number, Bend { ..(old @bends)[number], flange })
+  }
+
   claim if fails { identical(self, old self) }
 
   edit stored = @bends.get(number) else fail NoSuchBend { number }
@@ -57,11 +63,17 @@ pub fn Setup.set_flange(edit self, number: BendNumber, flange: Flange) {
 }
 
 pub fn Setup.remove(edit self, number: BendNumber) {
+  claim succeeds == (old @bends).has(number)
+  claim if succeeds { is_removed(old @bends, @bends, number) }
+  claim if fails { identical(self, old self) }
+
   if not @bends.has(number) { fail NoSuchBend { number } }
   @bends.retain((other, _) => other != number)
 }
 
 pub fn Setup.reorder(edit self, order: [BendNumber]) {
+  claim succeeds == names_each_once(order, old @bends)
+
   // Maps are equal whatever their order, so this says that no bend is lost, added or altered.
   claim @bends == old @bends
   claim if succeeds { @bends.keys() == order }
@@ -76,6 +88,25 @@ pub fn Setup.reorder(edit self, order: [BendNumber]) {
 
   if not @bends.all((number, _) => reordered.has(number)) { fail BadOrder {} }
   @bends = reordered
+}
+
+// The bend has this number and keeps its step, and all the others are as they were.
+pub spec fn is_replaced(before: Bends, after: Bends, number: BendNumber, bend: Bend) -> Bool {
+  after.keys() == before.keys()
+    and after.get(number) == bend
+    and every other, kept in before { other == number or after.get(other) == kept }
+}
+
+// The bend is gone, and all the others are as they were, in the same order.
+pub spec fn is_removed(before: Bends, after: Bends, number: BendNumber) -> Bool {
+  after.keys() == before.keys().filter(other => other != number)
+    and every other, kept in before { other == number or after.get(other) == kept }
+}
+
+pub spec fn names_each_once(order: [BendNumber], bends: Bends) -> Bool {
+  (every number in order { bends.has(number) })
+    and (every number, _ in bends { order.has(number) })
+    and every step, number in order { not order[..step].has(number) }
 }
 
 // Changing one bend's flange moves no other bend's X, and no R at all. `reach.plan` claims that
