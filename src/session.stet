@@ -1,8 +1,8 @@
 // Answers one typed line at a time. It uses no ports, so it's the same at a terminal and in a pipe.
 import ./command { Command, Mistake, bend_name }
-import ./reach { BendNumber, Plan, can_reach }
+import ./reach { Bend, BendNumber, Plan, can_reach }
 import ./report
-import ./setup { BadOrder, NoSuchBend, Setup }
+import ./setup { BadOrder, NoSuchBend, Setup, is_removed, is_replaced, names_each_once }
 import ./shop { Shop }
 
 pub type Session {
@@ -19,13 +19,69 @@ pub fn Session.answer(edit self, line: Str) -> Text {
   // A line with a mistake in it changes nothing.
   claim if fails { identical(self, old self) }
 
+  // No line changes the machine or its tools.
+  claim identical(@shop, old @shop)
+
+  // A command is carried out if it can be, and does nothing more.
+  claim if command.parse(line) returns some(typed) {
+    succeeds == is_possible(old self, typed) and (fails or is_outcome(old self, typed, self))
+  }
+
+  claim if command.parse(line) returns none { succeeds and identical(self, old self) }
+
   typed = command.parse(line) else return ""
   @run(typed) catch NoSuchBend(missing) {
     fail Mistake { message: "there's no bend {bend_name(missing.number)}" }
   }
 }
 
+// Whether the tool or the bends that a command names are there.
+spec fn is_possible(session: Session, typed: Command) -> Bool {
+  match typed {
+    :punch(name) => session.shop.punch(name) is not none
+    :die(name) => session.shop.die(name) is not none
+    :flange(number, _) | :change(number, _) | :remove(number) => session.setup.bends.has(number)
+    :order(order) => names_each_once(order, session.setup.bends)
+    :thickness(_) | :bend(_) | :show | :tools | :new | :help | :quit => true
+  }
+}
+
+// What each command does to the setup, and what it leaves alone.
+spec fn is_outcome(before: Session, typed: Command, after: Session) -> Bool {
+  (was, now) = (before.setup, after.setup)
+  keeps_tooling = now.thickness == was.thickness and now.punch == was.punch and now.die == was.die
+  keeps_names = now.next_number == was.next_number
+  keeps_bends = keeps_names and identical(now.bends, was.bends)
+
+  after.has_quit == (before.has_quit or typed is :quit) and match typed {
+    :thickness(thickness) =>
+      keeps_bends and (now.thickness, now.punch, now.die) == (some(thickness), was.punch, was.die)
+    :punch(name) => keeps_bends
+      and (now.thickness, now.punch, now.die) == (was.thickness, before.shop.punch(name), was.die)
+    :die(name) => keeps_bends
+      and (now.thickness, now.punch, now.die) == (was.thickness, was.punch, before.shop.die(name))
+    :bend(bend) => keeps_tooling
+      and now.bends.values() == was.bends.values() + [bend]
+      and now.bends.keys() == was.bends.keys() + [was.next_number]
+      and now.next_number == was.next_number + 1
+    :flange(number, flange) => keeps_tooling
+      and keeps_names
+      and was.bends.get(number) is some(bend)
+      and is_replaced(was.bends, now.bends, number, Bend { ..bend, flange })
+    :change(number, bend) =>
+      keeps_tooling and keeps_names and is_replaced(was.bends, now.bends, number, bend)
+    :remove(number) => keeps_tooling and keeps_names and is_removed(was.bends, now.bends, number)
+    :order(order) =>
+      keeps_tooling and keeps_names and now.bends == was.bends and now.bends.keys() == order
+    :new => now == Setup.new()
+    :show | :tools | :help | :quit => keeps_tooling and keeps_bends
+  }
+}
+
 fn Session.run(edit self, typed: Command) -> Text {
+  claim succeeds == is_possible(old self, typed)
+  claim if succeeds { is_outcome(old self, typed, self) } else { identical(self, old self) }
+
   match typed {
     :thickness(thickness) => @setup.thickness = thickness
     :punch(name) => @setup.punch = @shop.punch(name) else fail no_such_tool("punch", name)

@@ -10,7 +10,7 @@ pub type Setup {
   pub punch: Punch? = none,
   pub die: Die? = none,
   pub readonly bends: Bends = Bends(),
-  next_number: BendNumber = 1,
+  pub readonly next_number: BendNumber = 1,
 }
   // A number is never given out twice, so a new bend can't replace an old one.
   claim every number, _ in @bends { number < @next_number }

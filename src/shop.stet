@@ -18,10 +18,22 @@ pub data Shop { gauge: Gauge, punches: List<Punch>, dies: List<Die> }
 pub fn Travel.has(self, position: Millimetres) -> Bool { @low <= position <= @high }
 
 pub fn Shop.punch(self, name: Str) -> Punch? {
+  claim match result {
+    some(found) => @punches.has(found) and is_same_name(found.name, name)
+    none => every punch in @punches { not is_same_name(punch.name, name) }
+  }
+
   @punches.first_where(punch => is_same_name(punch.name, name))
 }
 
-pub fn Shop.die(self, name: Str) -> Die? { @dies.first_where(die => is_same_name(die.name, name)) }
+pub fn Shop.die(self, name: Str) -> Die? {
+  claim match result {
+    some(found) => @dies.has(found) and is_same_name(found.name, name)
+    none => every die in @dies { not is_same_name(die.name, name) }
+  }
+
+  @dies.first_where(die => is_same_name(die.name, name))
+}
 
 pub fn Shop.punch_names(self) -> List<Text> { @punches.map(punch => punch.name) }
 
