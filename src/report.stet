@@ -2,13 +2,19 @@
 import unicode
 import ./command { Verb, bend_name }
 import ./geometry { Tooling }
-import ./reach { BendNumber, Bends, Obstacle, Position }
+import ./reach { Bend, BendNumber, Bends, Obstacle, Position, position }
 import ./setup { Setup }
 import ./shop { Gauge, Shop, Travel }
 import ./units { Millimetres, as_typed }
 
+// The cells of one line of a table.
+pub type Row = List<Text>
+
 pub fn ready(tooling: Tooling, bends: Bends, positions: Map<BendNumber, Position>) -> Text {
-  heading(tooling) + bend_table(bends, positions)
+  proved require every number, bend in bends { positions.get(number) == position(tooling, bend) }
+  claim shows_positions(result, tooling, bends)
+
+  heading(tooling) + lay_out(bend_rows(bends, positions))
 }
 
 pub fn refused(
@@ -17,7 +23,7 @@ pub fn refused(
   bends: Bends,
   obstacles: Map<BendNumber, Obstacle>,
 ) -> Text {
-  var text = heading(tooling) + bend_table(bends, none)
+  var text = heading(tooling) + lay_out(bend_rows(bends, none))
   for number, obstacle in obstacles {
     text.add("Refused: {bend_name(number)} {explain(gauge, tooling, obstacle)}.\n")
   }
@@ -32,7 +38,7 @@ pub fn incomplete(setup: Setup) -> Text {
   if setup.die is none { missing.push("die") }
   if setup.bends.is_empty() { missing.push("bend") }
 
-  so_far = if setup.bends.is_empty() { "" } else { bend_table(setup.bends, none) }
+  so_far = if setup.bends.is_empty() { "" } else { lay_out(bend_rows(setup.bends, none)) }
   "{so_far}Still needed: {missing.join(", ")}.\n"
 }
 
@@ -40,12 +46,20 @@ fn heading(tooling: Tooling) -> Text {
   "{as_typed(tooling.thickness)} mm sheet, punch {tooling.punch.name}, die {tooling.die.name}\n"
 }
 
-fn bend_table(bends: Bends, positions: read Map<BendNumber, Position>?) -> Text {
-  var rows: List<List<Text>> = [["step", "bend", "angle", "flange (mm)", "side", "lift (mm)"]]
+fn bend_rows(bends: Bends, positions: read Map<BendNumber, Position>?) -> List<Row> {
+  claim lists_bends(result, bends)
+  claim match positions {
+    some(known) => result[0][6..] == ["X (µm)", "R (µm)"] and every step, number in bends.keys() {
+      known.get(number) is some(at) and ends_with_position(result[step + 1], at)
+    }
+    none => every row in result { row.size == 6 }
+  }
+
+  var rows: List<Row> = [["step", "bend", "angle", "flange (mm)", "side", "lift (mm)"]]
   if positions is not none { rows[0].append(["X (µm)", "R (µm)"]) }
 
   for number, bend in bends {
-    var row: List<Text> = [
+    var row: Row = [
       "{rows.size}",
       bend_name(number),
       as_typed(bend.angle),
@@ -62,6 +76,10 @@ fn bend_table(bends: Bends, positions: read Map<BendNumber, Position>?) -> Text 
     rows.push(row)
   }
 
+  rows
+}
+
+fn lay_out(rows: [Row]) -> Text {
   unicode.format_table(rows, [:right, :left, :right, :right, :left, :right, :right, :right])
 }
 
@@ -115,3 +133,37 @@ pub fn tools(shop: Shop) -> Text {
 fn travel(axis: Travel) -> Text { "{units.micrometres(axis.low)} to {distance(axis.high)}" }
 
 fn distance(length: Millimetres) -> Text { "{units.micrometres(length)} µm" }
+
+// The text is the heading and a table, in which each bend's row ends with its own X and R.
+pub spec fn shows_positions(text: Str, tooling: Tooling, bends: Bends) -> Bool {
+  any rows: List<Row> {
+    text == heading(tooling) + lay_out(rows)
+      and lists_bends(rows, bends)
+      and rows[0][6..] == ["X (µm)", "R (µm)"]
+      and every step, bend in bends.values() {
+        ends_with_position(rows[step + 1], position(tooling, bend))
+      }
+  }
+}
+
+// Below the header there's a row for each bend, in order, that starts with its name and what was
+// typed.
+spec fn lists_bends(rows: [Row], bends: Bends) -> Bool {
+  rows.size == bends.size + 1 and rows[0].size >= 6 and every step in 0..bends.size {
+    starts_with_bend(rows[step + 1], step + 1, bends.keys()[step], bends.values()[step])
+  }
+}
+
+spec fn starts_with_bend(row: Row, step: Int, number: BendNumber, bend: Bend) -> Bool {
+  row.size >= 6
+    and row[0] == "{step}"
+    and row[1] == "B{Int(number)}"
+    and row[2] == as_typed(bend.angle)
+    and row[3] == as_typed(bend.flange.length)
+    and row[4] == bend.flange.side.name
+    and row[5] == as_typed(bend.lift)
+}
+
+spec fn ends_with_position(row: Row, at: Position) -> Bool {
+  row.size == 8 and row[6] == "{at.x.units}" and row[7] == "{at.r.units}"
+}

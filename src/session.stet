@@ -27,6 +27,11 @@ pub fn Session.answer(edit self, line: Str) -> Text {
     succeeds == is_possible(old self, typed) and (fails or is_outcome(old self, typed, self))
   }
 
+  // Every edit, and `show`, is answered with the setup as it is afterward.
+  claim if command.parse(line) returns some(typed) {
+    if succeeds and typed is not :tools | :help | :quit { is_report(result, self) }
+  }
+
   claim if command.parse(line) returns none { succeeds and identical(self, old self) }
 
   typed = command.parse(line) else return ""
@@ -78,9 +83,20 @@ spec fn is_outcome(before: Session, typed: Command, after: Session) -> Bool {
   }
 }
 
+// If the shop's own gauge can reach every bend, the text gives their positions.
+spec fn is_report(text: Str, session: Session) -> Bool {
+  (gauge, bends) = (session.shop.gauge, session.setup.bends)
+  if session.setup.tooling() is some(tooling) and not bends.is_empty() {
+    if every _, bend in bends { can_reach(gauge, tooling, bend) } {
+      report.shows_positions(text, tooling, bends)
+    }
+  }
+}
+
 fn Session.run(edit self, typed: Command) -> Text {
   claim succeeds == is_possible(old self, typed)
   claim if succeeds { is_outcome(old self, typed, self) } else { identical(self, old self) }
+  claim if succeeds and typed is not :tools | :help | :quit { is_report(result, self) }
 
   match typed {
     :thickness(thickness) => @setup.thickness = thickness
@@ -131,6 +147,8 @@ pub fn Session.first_refused(self) -> BendNumber? {
 }
 
 fn Session.describe(self) -> Text {
+  claim is_report(result, self)
+
   (some(tooling), some(plan)) = (@setup.tooling(), @plan()) else return report.incomplete(@setup)
   match plan {
     :ready(positions) => report.ready(tooling, @setup.bends, positions)

@@ -24,6 +24,11 @@ pub fn Setup.new() -> Setup { Setup {} }
 
 // Returns none until the thickness, the punch and the die have all been given.
 pub fn Setup.tooling(self) -> Tooling? {
+  claim match result {
+    some(all) => @thickness == all.thickness and @punch == all.punch and @die == all.die
+    none => @thickness is none or @punch is none or @die is none
+  }
+
   Tooling { thickness: try @thickness, punch: try @punch, die: try @die }
 }
 
