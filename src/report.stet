@@ -23,15 +23,18 @@ pub fn refused(
   bends: Bends,
   obstacles: Map<BendNumber, Obstacle>,
 ) -> Text {
-  var text = heading(tooling) + lay_out(bend_rows(bends, none))
-  for number, obstacle in obstacles {
-    text.add("Refused: {bend_name(number)} {explain(gauge, tooling, obstacle)}.\n")
-  }
+  claim shows_refusal(result, tooling, bends, obstacles.keys())
 
-  text
+  lines = obstacles.map((number, obstacle) => {
+    "Refused: {bend_name(number)} {explain(gauge, tooling, obstacle)}.\n"
+  })
+
+  heading(tooling) + lay_out(bend_rows(bends, none)) + lines.join("")
 }
 
 pub fn incomplete(setup: Setup) -> Text {
+  claim shows_incomplete(result, setup.bends)
+
   var missing = List<Text>()
   if setup.thickness is none { missing.push("thickness") }
   if setup.punch is none { missing.push("punch") }
@@ -143,6 +146,27 @@ pub spec fn shows_positions(text: Str, tooling: Tooling, bends: Bends) -> Bool {
       and every step, bend in bends.values() {
         ends_with_position(rows[step + 1], position(tooling, bend))
       }
+  }
+}
+
+// The text is the heading, a table with no positions, and a line that names each of these bends.
+pub spec fn shows_refusal(text: Str, tooling: Tooling, bends: Bends, named: [BendNumber]) -> Bool {
+  any rows: List<Row> {
+    lists_bends(rows, bends) and (every row in rows { row.size == 6 }) and any lines: List<Text> {
+      text == heading(tooling) + lay_out(rows) + lines.join("")
+        and lines.size == named.size
+        and every index, number in named { lines[index].starts_with("Refused: B{Int(number)} ") }
+    }
+  }
+}
+
+// The text is a table with no positions, if there are any bends, and then what's missing.
+pub spec fn shows_incomplete(text: Str, bends: Bends) -> Bool {
+  if bends.is_empty() { return text.starts_with("Still needed: ") }
+  any rows: List<Row> {
+    lists_bends(rows, bends)
+      and (every row in rows { row.size == 6 })
+      and text.starts_with(lay_out(rows) + "Still needed: ")
   }
 }
 

@@ -83,13 +83,20 @@ spec fn is_outcome(before: Session, typed: Command, after: Session) -> Bool {
   }
 }
 
-// If the shop's own gauge can reach every bend, the text gives their positions.
+// If the shop's own gauge can reach every bend, the text gives their positions. If it can't, the
+// text gives none, and names just the bends at fault.
 spec fn is_report(text: Str, session: Session) -> Bool {
   (gauge, bends) = (session.shop.gauge, session.setup.bends)
-  if session.setup.tooling() is some(tooling) and not bends.is_empty() {
-    if every _, bend in bends { can_reach(gauge, tooling, bend) } {
-      report.shows_positions(text, tooling, bends)
-    }
+  tooling = session.setup.tooling() else return report.shows_incomplete(text, bends)
+  if bends.is_empty() { return report.shows_incomplete(text, bends) }
+  if every _, bend in bends { can_reach(gauge, tooling, bend) } {
+    return report.shows_positions(text, tooling, bends)
+  }
+
+  any named: List<BendNumber> {
+    report.shows_refusal(text, tooling, bends, named)
+      and (every number in named { bends.has(number) })
+      and every number, bend in bends { named.has(number) != can_reach(gauge, tooling, bend) }
   }
 }
 
