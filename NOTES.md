@@ -45,5 +45,5 @@ brake should confirm them, with a test bend, before the numbers are trusted.
 - Commands and names can be typed in either case. A tool's name is one word.
 - A line that starts with # is skipped, in the shop file and at the console.
 - Lengths have up to 3 decimals and go up to a kilometre, and angles have up to 2. More decimals are
-  rejected, and never rounded.
+  rejected, and never rounded. Zeros at the end don't count, and 2.54e1 is read as 25.4.
 - The ends of the travel can be reached, and R may be level with the shoulder.

@@ -1,7 +1,7 @@
 // The lines that an operator can type.
 import ./geometry { Flange, Side }
 import ./reach { Bend, BendNumber }
-import ./units { Length, Offset, as_typed }
+import ./units { Degrees, Length, Millimetres, Offset, as_typed }
 
 pub table Verb | arguments: Str                           | purpose: Str {
   thickness    | "MM"                                     | "set the sheet's thickness"
@@ -41,6 +41,17 @@ pub data Mistake { message: Text }
 
 // Returns none for a blank line or a comment.
 pub fn parse(line: Str) -> Command? {
+  // A line is only ever taken for the command that it spells.
+  claim if succeeds and result is some(typed) { spells(line.words().list(), typed) }
+
+  // A line that spells a command is never rejected.
+  claim every typed: Command {
+    if spells(line.words().list(), typed) { succeeds }
+  }
+
+  // Only a blank line or a comment is passed over in silence.
+  claim (succeeds and result is none) == (line.words().list().first()?.starts_with("#") else true)
+
   words = line.words().list()
   first = try words.first()
   if first.starts_with("#") { return none }
@@ -50,6 +61,53 @@ pub fn parse(line: Str) -> Command? {
   parse_arguments(verb, words[1..]) catch units.BadNumber(bad) {
     fail Mistake { message: bad.message() }
   }
+}
+
+// The verb and each word after it are in their places, and no word is left over.
+spec fn spells(words: [Str], typed: Command) -> Bool {
+  first = words.first() else return false
+  (verb, rest) = (Verb.from_name(first.lower_ascii()), words[1..])
+  match typed {
+    :thickness(length) =>
+      verb == :thickness and rest.size == 1 and Millimetres.read(rest[0]) == length
+    :punch(name) => verb == :punch and rest.size == 1 and rest[0] == name
+    :die(name) => verb == :die and rest.size == 1 and rest[0] == name
+    :bend(bend) => verb == :bend and spells_bend(rest, bend)
+    :flange(number, flange) => verb == :flange
+      and rest.size == 3
+      and spells_name(rest[0], number)
+      and spells_flange(rest[1], rest[2], flange)
+    :change(number, bend) => verb == :change
+      and rest.size >= 1
+      and spells_name(rest[0], number)
+      and spells_bend(rest[1..], bend)
+    :remove(number) => verb == :remove and rest.size == 1 and spells_name(rest[0], number)
+    :order(order) => verb == :order
+      and rest.size == order.size > 0
+      and every step, number in order { spells_name(rest[step], number) }
+    :show => verb == :show and rest.size == 0
+    :tools => verb == :tools and rest.size == 0
+    :new => verb == :new and rest.size == 0
+    :help => verb == :help and rest.size == 0
+    :quit => verb == :quit and rest.size == 0
+  }
+}
+
+spec fn spells_bend(words: [Str], bend: Bend) -> Bool {
+  has_lift = words.size == 5
+    and words[3].equals_no_case_ascii("lift")
+    and Millimetres.read(words[4]) == bend.lift
+  (has_lift or (words.size == 3 and bend.lift == 0))
+    and Degrees.read(words[0]) == bend.angle
+    and spells_flange(words[1], words[2], bend.flange)
+}
+
+spec fn spells_flange(length: Str, side: Str, flange: Flange) -> Bool {
+  Millimetres.read(length) == flange.length and side.lower_ascii() == flange.side.name
+}
+
+spec fn spells_name(word: Str, number: BendNumber) -> Bool {
+  word.upper_ascii().strip_prefix("B")?.parse_digits(10) is some(digits) and digits == Int(number)
 }
 
 fn parse_arguments(verb: Verb, words: [Str]) -> Command {
@@ -94,6 +152,11 @@ fn parse_flange(length: Str, side: Str) -> Flange {
 
 // A bare number is rejected, since it could as well mean a step in the order as a bend.
 fn parse_bend_name(word: Str) -> BendNumber {
+  claim if succeeds { spells_name(word, result) }
+  claim every number: BendNumber {
+    if spells_name(word, number) { succeeds }
+  }
+
   if word.upper_ascii().strip_prefix("B")?.parse_digits(10) is some(digits)
       and Int.of(digits) is some(number) {
     return BendNumber(number)

@@ -9,6 +9,15 @@ test "a length is never rounded or guessed at" {
   expect parse_length("flange", word) fails BadNumber { .. }
 }
 
+test "a comma is neither a decimal point nor a separator" {
+  expect parse_length("flange", "1,500") fails BadNumber { .. }
+}
+
+test "other spellings of an exact number are that number" {
+  expect parse_length("flange", each("+25.4", "025.4", "25.40000", "2.54e1")) == 25.4
+  expect parse_length("flange", "2.54001e1") fails BadNumber { .. }
+}
+
 test "an angle is between folded and flat" {
   expect parse_angle(each("0", "180", "-90", "90.001", "right")) fails BadNumber { .. }
 }
