@@ -106,7 +106,7 @@ spec fn spells_flange(length: Str, side: Str, flange: Flange) -> Bool {
   Millimetres.read(length) == flange.length and side.lower_ascii() == flange.side.name
 }
 
-spec fn spells_name(word: Str, number: BendNumber) -> Bool {
+pub spec fn spells_name(word: Str, number: BendNumber) -> Bool {
   word.upper_ascii().strip_prefix("B")?.parse_digits(10) is some(digits) and digits == Int(number)
 }
 

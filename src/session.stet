@@ -32,7 +32,9 @@ pub fn Session.answer(edit self, line: Str) -> Text {
     if succeeds and typed is not :tools | :help | :quit { is_report(result, self) }
   }
 
+  // Any other line is skipped, or else is a mistake.
   claim if command.parse(line) returns none { succeeds and identical(self, old self) }
+  claim if succeeds { command.parse(line) succeeds }
 
   typed = command.parse(line) else return ""
   @run(typed) catch NoSuchBend(missing) {
@@ -161,4 +163,35 @@ fn Session.describe(self) -> Text {
     :ready(positions) => report.ready(tooling, @setup.bends, positions)
     :refused(obstacles) => report.refused(@shop.gauge, tooling, @setup.bends, obstacles)
   }
+}
+
+// Whatever follows the word `flange` on a line, it moves no R, and no X but that of the bend that
+// it names. `is_report` says that these are the positions that are printed.
+pub fn flange_line_moves_one_x(
+  take session: Session,
+  line: Str,
+  watched: BendNumber,
+) -> ProofOnly<Bool> {
+  claim result
+
+  [verb, name, ..] = line.words().list() else return proof_only(true)
+  if verb.lower_ascii() != "flange" { return proof_only(true) }
+
+  before = session.setup.position(watched) else return proof_only(true)
+  spec was = session
+  prove if command.parse(line) returns typed {
+    typed is some(:flange(number, _)) and command.spells_name(name, number)
+  }
+
+  _ = session.answer(line) catch _ { "" }
+  prove session.setup.thickness == was.setup.thickness
+    and session.setup.punch == was.setup.punch
+    and session.setup.die == was.setup.die
+  prove session.setup.bends.get(watched) is some(now)
+    and was.setup.bends.get(watched) is some(then)
+    and now.angle == then.angle
+    and now.lift == then.lift
+    and (now == then or command.spells_name(name, watched))
+  after = session.setup.position(watched) else return proof_only(false)
+  proof_only(after.r == before.r and (after.x == before.x or command.spells_name(name, watched)))
 }

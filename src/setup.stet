@@ -130,6 +130,6 @@ pub fn flange_is_independent(
   after.r == before.r and (after.x == before.x or watched == changed)
 }
 
-fn Setup.position(self, number: BendNumber) -> reach.Position? {
+pub fn Setup.position(self, number: BendNumber) -> reach.Position? {
   reach.position(try @tooling(), try @bends.get(number))
 }
