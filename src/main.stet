@@ -5,12 +5,24 @@
 import cli
 import io
 import printf
+import screen_io { ScreenIo }
 import system
 import terminal { NoTerminal }
 import ./command { Mistake }
 import ./keyboard
 import ./session { Session }
 import ./shop
+
+// Nothing is printed but the answer to the latest line, apart from the prompts and the usage.
+claim before io.write_stdout(bytes) { last Session.answer returned reply and bytes == reply.bytes }
+claim never uses Stdout except [io.write_stdout, terminal.prompt, ScreenIo, cli.read, cli.report]
+
+// Every answer is worked out for the shop that was read from the file.
+claim before Session.answer(session, _) {
+  any io.read_text(_, _) returned listing {
+    any shop.parse(text) returned machine { text == listing and identical(session.shop, machine) }
+  }
+}
 
 // Works out a press brake's backgauge positions. Type help for its commands.
 data Options {
