@@ -35,6 +35,17 @@ test "each bend gets its X and R in micrometres" {
     """
 }
 
+test "change replaces the whole bend, and no other" {
+  var session = session_after(["bend 90 20 outside lift 3", "bend 90 30 outside lift 1"])
+  expect session.answer("change B1 135 49.172 inside") == """
+    2 mm sheet, punch P88-R0.8, die V16
+    step  bend  angle  flange (mm)  side     lift (mm)  X (µm)  R (µm)
+       1  B1      135       49.172  inside           0   49393  101000
+       2  B2       90           30  outside          1   28003  102000
+
+    """
+}
+
 test "a refused setup has no positions until every bend is mended" {
   var session = session_after(["bend 90 700 outside", "bend 90 50 outside"])
   expect session.answer("bend 90 50 outside lift -3") == """
@@ -67,6 +78,10 @@ test "an unknown tool or bend is a mistake" {
   var session = session_after([])
   expect session.answer("die P88-R3") fails Mistake {
     message: `the shop has no die named "P88-R3". Type tools for the list`,
+  }
+
+  expect session.answer("punch V16") fails Mistake {
+    message: `the shop has no punch named "V16". Type tools for the list`,
   }
 
   expect session.answer("remove B1") fails Mistake { message: "there's no bend B1" }

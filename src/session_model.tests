@@ -1,21 +1,45 @@
 // Types generated edits into a session, and compares each answer with a plain model's. The model
-// knows square bends in 2 mm of sheet, and works in micrometres.
+// works in micrometres, from the standard's compensation value, and shares no code with the
+// program.
+import math { pi }
 import ./samples { sample_shop }
 import ./session { Session }
 
-// `deduction` is what a square bend takes from an outside dimension, by calculator.
-table ModelDie | opening: Int | height: Int | deduction: Int {
-  v8           | 8000         | 80_000      | 1840
-  v16          | 16_000       | 100_000     | 1997
+table ModelSheet | typed: Str | thickness: Int {
+  usual          | "2"        | 2000
+  odd            | "1.519"    | 1519
+  thin           | "0.5"      | 500
+  plate          | "10"       | 10_000
+}
+
+table ModelPunch | typed: Str | sharpest: Int | radius: Int {
+  usual          | "P88-R0.8" | 88            | 800
+  round          | "P88-R3"   | 88            | 3000
+  acute          | "Acute30"  | 30            | 1000
+}
+
+table ModelDie | typed: Str | sharpest: Int | opening: Int | height: Int {
+  v8           | "V8"       | 88            | 8000         | 80_000
+  v16          | "V16"      | 88            | 16_000       | 100_000
+  acute        | "V16-30"   | 30            | 16_000       | 100_000
+  v40          | "V40"      | 85            | 40_000       | 120_000
+}
+
+table ModelAngle | degrees: Int {
+  square         | 90
+  open           | 135
+  nearly_flat    | 170
+  overbent       | 88
+  acute          | 45
 }
 
 // The flanges and lifts lie on both sides of each limit.
-table ModelFlange | typed: Str     | outside: Int {
-  stub            | "5 inside"     | 7000
-  usual           | "50 outside"   | 50_000
-  matching        | "48 inside"    | 50_000
-  longest         | "599.9 inside" | 601_900
-  too_long        | "700 outside"  | 700_000
+table ModelFlange | typed: Str     | length: Int | is_inside: Bool {
+  stub            | "5 inside"     | 5000        | true
+  usual           | "50 outside"   | 50_000      | false
+  matching        | "48 inside"    | 48_000      | true
+  longest         | "599.9 inside" | 599_900     | true
+  too_long        | "700 outside"  | 700_000     | false
 }
 
 table ModelLift | millimetres: Int {
@@ -23,34 +47,65 @@ table ModelLift | millimetres: Int {
   lowest        | -1
   too_low       | -2
   high          | 160
+  in_the_table  | -70
+}
+
+type Shape { angle: ModelAngle, flange: ModelFlange, lift: ModelLift }
+
+fn Shape.typed(self) -> Text {
+  lift = if @lift is :level { "" } else { " lift {@lift.millimetres}" }
+  "{@angle.degrees} {@flange.typed}{lift}"
 }
 
 type Edit =
-  | add(ModelFlange, ModelLift)
+  | add(Shape)
+  | change(pick: u8, Shape)
   | set_flange(pick: u8, ModelFlange)
   | remove(pick: u8)
   | move_last(pick: u8)
+  | set_sheet(ModelSheet)
+  | set_punch(ModelPunch)
   | set_die(ModelDie)
 
-type ModelBend { name: Text, flange: ModelFlange, lift: ModelLift }
-type Model { die: ModelDie = :v16, bends: List<ModelBend> = [], added: Int = 0 }
+type ModelBend { name: Text, shape: Shape }
+
+type Model {
+  sheet: ModelSheet = :usual,
+  punch: ModelPunch = :usual,
+  die: ModelDie = :v16,
+  bends: List<ModelBend> = [],
+  added: Int = 0,
+}
 
 // Makes the edit, and returns the line that an operator would type for it.
 fn Model.apply(edit self, step: Edit) -> Text {
   match step {
-    :add(flange, lift) => {
+    :add(shape) => {
       @added += 1
-      @bends.push(ModelBend { name: "B{@added}", flange, lift })
-      "bend 90 {flange.typed} lift {lift.millimetres}"
+      @bends.push(ModelBend { name: "B{@added}", shape })
+      "bend {shape.typed()}"
+    }
+    :set_sheet(sheet) => {
+      @sheet = sheet
+      "thickness {sheet.typed}"
+    }
+    :set_punch(punch) => {
+      @punch = punch
+      "punch {punch.typed}"
     }
     :set_die(die) => {
       @die = die
-      "die {die.name}"
+      "die {die.typed}"
     }
     _ if @bends.is_empty() => "show"
+    :change(pick, shape) => {
+      edit bend = @bends[Int(pick) % @bends.size]
+      bend.shape = shape
+      "change {bend.name} {shape.typed()}"
+    }
     :set_flange(pick, flange) => {
       edit bend = @bends[Int(pick) % @bends.size]
-      bend.flange = flange
+      bend.shape.flange = flange
       "flange {bend.name} {flange.typed}"
     }
     :remove(pick) => "remove {@bends.remove(Int(pick) % @bends.size).name}"
@@ -62,39 +117,118 @@ fn Model.apply(edit self, step: Edit) -> Text {
   }
 }
 
-// Returns the bends that are refused, or else every bend with its X and R.
-fn Model.summary(self) -> List<Text> {
-  var refused = List<Text>(), positions = List<Text>()
-  for bend in @bends {
-    x = bend.flange.outside - @die.deduction
-    r = @die.height + 1000 + 1000 * bend.lift.millimetres
-    positions.push("{bend.name} {x} {r}")
-    if x < 5000 or x > 600_000 or x <= @die.opening / 2 or r < @die.height or r > 250_000 {
-      refused.push("refused {bend.name}")
-    }
-  }
+fn nearest(micrometres: F64) -> Int { micrometres.round().to_int() else panic("it's finite") }
 
-  if refused.is_empty() { positions } else { refused }
+type Verdict = reached(x: Int, r: Int) | refused(reason: Text)
+
+fn Model.verdict(self, shape: Shape) -> Verdict {
+  (sheet, degrees) = (F64(@sheet.thickness), shape.angle.degrees)
+  radius = F64(max(@punch.radius, @die.opening * 16 / 100))
+  turn = pi * F64(180 - degrees) / 180.0
+  correction = min(0.65 + (radius / sheet).log10() / 2.0, 1.0)
+  arc = turn * (radius + sheet / 2.0 * correction)
+  tangent = if degrees <= 90 { 1.0 } else { (1.0 - turn.cos()) / turn.sin() }
+  compensation = arc - 2.0 * (radius + sheet) * tangent
+  width = nearest((radius + sheet) * (2.0 - 2.0 * turn.cos()).sqrt())
+
+  outside = shape.flange.length + if shape.flange.is_inside { nearest(sheet * tangent) } else { 0 }
+  x = outside + nearest(compensation / 2.0)
+  r = @die.height + (@sheet.thickness + 1) / 2 + 1000 * shape.lift.millimetres
+  shortest = max(@die.opening / 2 + 1, nearest(arc / 2.0))
+
+  :refused(
+    if degrees < @punch.sharpest {
+      "is sharper than the punch's {@punch.sharpest} degrees"
+    } else if degrees < @die.sharpest {
+      "is sharper than the die's {@die.sharpest} degrees"
+    } else if width > @die.opening {
+      "curves across {width} µm, more than the die's opening of {@die.opening} µm"
+    } else if x < shortest {
+      "has too short a flange: X is {x} µm, and these tools need {shortest} µm"
+    } else if r < @die.height {
+      "needs R {r} µm, below the die's shoulder at {@die.height} µm"
+    } else if x < 5000 or x > 600_000 {
+      "needs X {x} µm, outside the travel of 5000 to 600000 µm"
+    } else if r < 60_000 or r > 250_000 {
+      "needs R {r} µm, outside the travel of 60000 to 250000 µm"
+    } else {
+      return :reached(x, r)
+    }
+  )
 }
 
-fn summarize(answer: Str) -> List<Text> {
-  var summary = List<Text>()
-  for line in answer.lines() {
-    match line.words().list() {
-      ["Refused:", name, ..] => summary.push("refused {name}")
-      [_, name, "90", _, _, _, x, r] => summary.push("{name} {x} {r}")
-      else => {}
+// The lines of the whole answer, with one space between words.
+fn Model.answer(self) -> List<Text> {
+  if @bends.is_empty() { return ["Still needed: bend."] }
+
+  var rows = List<Text>(), rows_with_positions = List<Text>(), refusals = List<Text>()
+  for index, bend in @bends {
+    Shape { angle, flange, lift } = bend.shape
+    row = "{index + 1} {bend.name} {angle.degrees} {flange.typed} {lift.millimetres}"
+    rows.push(row)
+    match @verdict(bend.shape) {
+      :reached(x, r) => rows_with_positions.push("{row} {x} {r}")
+      :refused(reason) => refusals.push("Refused: {bend.name} {reason}.")
     }
   }
 
-  summary
+  heading = "{@sheet.typed} mm sheet, punch {@punch.typed}, die {@die.typed}"
+  header = "step bend angle flange (mm) side lift (mm)"
+  if refusals.is_empty() {
+    return [heading, "{header} X (µm) R (µm)"] + rows_with_positions
+  }
+
+  [heading, Text(header)] + rows + refusals
+}
+
+fn session_for(model: Model) -> Session {
+  var session = Session.new(sample_shop())
+  _ = session.answer("thickness {model.sheet.typed}")
+  _ = session.answer("punch {model.punch.typed}")
+  _ = session.answer("die {model.die.typed}")
+  session
+}
+
+fn expect_same_answer(edit session: Session, edit model: Model, step: Edit) {
+  answer = session.answer(model.apply(step))
+  expect answer.lines().map(line => line.words().list().join(" ")) == model.answer()
+}
+
+// One bend at fault hides all the positions, so this takes those out of a copy to see the rest.
+fn expect_same_once_mended(take session: Session, take model: Model) {
+  while model.bends.find_where(bend => model.verdict(bend.shape) is :refused(_)) is some(index) {
+    expect_same_answer(edit session, edit model, :remove(u8(index)))
+  }
 }
 
 test "every answer matches the model" (edits: List<Edit>) {
-  var session = Session.new(sample_shop()), model = Model {}
-  for line in ["thickness 2", "punch P88-R0.8", "die V16"] { _ = session.answer(line) }
+  var model = Model {}
+  var session = session_for(model)
   for step in edits {
-    answer = session.answer(model.apply(step))
-    expect summarize(answer) == model.summary()
+    expect_same_answer(edit session, edit model, step)
+    expect_same_once_mended(session, model)
+  }
+}
+
+test "every bend matches the model, with every sheet and every pair of tools" {
+  var model = Model {
+    sheet: each(ModelSheet.all),
+    punch: each(ModelPunch.all),
+    die: each(ModelDie.all),
+  }
+
+  var session = session_for(model)
+  expect_same_answer(edit session, edit model, :add(Shape {
+    angle: :square,
+    flange: :usual,
+    lift: :level,
+  }))
+
+  for angle in ModelAngle.all {
+    for flange in ModelFlange.all {
+      for lift in ModelLift.all {
+        expect_same_answer(edit session, edit model, :change(0, Shape { angle, flange, lift }))
+      }
+    }
   }
 }
