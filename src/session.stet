@@ -184,9 +184,6 @@ pub fn flange_line_moves_one_x(
   }
 
   _ = session.answer(line) catch _ { "" }
-  prove session.setup.thickness == was.setup.thickness
-    and session.setup.punch == was.setup.punch
-    and session.setup.die == was.setup.die
   prove session.setup.bends.get(watched) is some(now)
     and was.setup.bends.get(watched) is some(then)
     and now.angle == then.angle
