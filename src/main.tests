@@ -3,8 +3,18 @@ import extra/tui
 import server/scenarios { CommandResult, HostProcess, becomes_true, run_command, start_command }
 import ./samples { shop_file }
 
+const small_shop = """
+  gauge x 20 to 40.5 r 51 to 55
+  punch P angle 88 radius 0.8
+  die V angle 88 opening 16 height 50
+  """
+
 fn in_shop(scene: fn()) {
-  files: [(Str, [u8])] = [("shop.txt", shop_file), ("bad.txt", "\npunch P")]
+  files: [(Str, [u8])] = [
+    ("shop.txt", shop_file),
+    ("small.txt", small_shop),
+    ("bad.txt", "\npunch P"),
+  ]
   scenarios.run(main, autostart: false, files: files, scene)
 }
 
@@ -53,6 +63,21 @@ test "the exit code says whether the last setup was refused" with scenarios {
     expect run_lines("bend 90 700 outside").exit_code == 1
     expect run_lines("bend 90 700 outside\nflange B1 70 outside").exit_code == 0
     expect run_lines("bend 90 70 outside\nquit\nflange B1 700 outside").exit_code == 0
+  })
+}
+
+test "the travel is that of the shop in the file" with scenarios {
+  in_shop(() => {
+    reachable = "thickness 2\npunch P\ndie V\nbend 90 42.497 outside lift 4\n"
+    expect run_command("small.txt", input: reachable).stdout.ends_with(" 40500   55000\n")
+
+    too_far = "{reachable}bend 90 42.498 outside\nbend 90 30 outside lift 4.001\n"
+    result = run_command("small.txt", input: too_far)
+    expect result.exit_code == 1
+    expect result.stdout.lines().last_items(2) == [
+      "Refused: B2 needs X 40501 µm, outside the travel of 20000 to 40500 µm.",
+      "Refused: B3 needs R 55001 µm, outside the travel of 51000 to 55000 µm.",
+    ]
   })
 }
 

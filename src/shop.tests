@@ -1,4 +1,5 @@
 import ./samples { sample_shop, shop_file }
+import ./units { as_typed }
 
 const gauge_line = "gauge x 5 to 600 r 60 to 250\n"
 const punch_line = "punch P angle 88 radius 1\n"
@@ -14,6 +15,30 @@ test "each number goes in its place" {
   expect shop.gauge == Gauge { x: Travel { low: 5, high: 600 }, r: Travel { low: 60, high: 250 } }
   expect shop.punch("P88-R0.8") == Punch { name: "P88-R0.8", angle: 88, radius: 0.8 }
   expect shop.die("V40") == Die { name: "V40", angle: 85, opening: 40, height: 120 }
+}
+
+test "any machine and tools read back as they were written" (
+  gauge: Gauge,
+  angles: (Angle, Angle),
+  radius: Length,
+  opening: Length,
+  height: Length,
+) {
+  text = """
+    die V angle {angles.1} opening {opening} height {height}
+    gauge x {gauge.x.low} to {gauge.x.high} r {as_typed(gauge.r.low)} to {as_typed(gauge.r.high)}
+    punch P angle {angles.0} radius {radius}
+    """
+  expect parse(text) == Shop {
+    gauge,
+    punches: [Punch { name: "P", angle: angles.0, radius }],
+    dies: [Die { name: "V", angle: angles.1, opening, height }],
+  }
+}
+
+test "a travel may start below zero, or be a single position" {
+  expect parse("gauge x -20 to 400 r 101 to 101\n{punch_line}{die_line}").gauge
+    == Gauge { x: Travel { low: -20, high: 400 }, r: Travel { low: 101, high: 101 } }
 }
 
 test "a tool is found by its whole name, in either case" {

@@ -18,6 +18,13 @@ code=0
 [ "$code" = 1 ]
 tail -n 1 out | grep -q '^Refused: B1 needs X 698003 '
 
+# Positions that couldn't be printed are never passed off as a success.
+code=0
+{ tooling; echo 'bend 90 50 outside'; } > lines
+"$PROGRAM" shop.txt < lines > /dev/full 2> errors || code=$?
+[ "$code" = 2 ]
+grep -q '^backgauge: ' errors
+
 # Far more bends than any part has. The whole setup is printed after each.
 { tooling; yes 'bend 90 50 outside' | head -n 500; } | "$PROGRAM" shop.txt > out
 tail -n 1 out | grep -q '^ 500  B500 .* 48003  101000$'
