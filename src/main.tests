@@ -156,9 +156,19 @@ test "a typo or Ctrl-C loses only the line, and Ctrl-D leaves" with scenarios {
 test "pasted lines run one by one, as far as a mistake" with scenarios {
   in_shop(() => {
     console = open_console()
-    paste = "\u{1b}[200~thickness 2\rdie V8\rshow all\rpunch Acute30\u{1b}[201~\r"
+    paste = pasted("thickness 2\ndie V8\nshow all\npunch Acute30")
     press(console, paste, "error: expected show\nEverything after line 3 was skipped.\nbackgauge>")
     press(console, "show\r", "Still needed: punch, bend.\nbackgauge>")
+  })
+}
+
+fn pasted(lines: Str) -> Text { "\u{1b}[200~{lines.replace("\n", "\r")}\u{1b}[201~\r" }
+
+test "a paste stops at quit, with no offer to edit" with scenarios {
+  in_shop(() => {
+    console = open_console(tooling_lines)
+    console.type_text(pasted("bend 90 700 outside\nquit\nremove B1"))
+    expect console.wait_for_exit(1s) == 1
   })
 }
 
@@ -182,6 +192,15 @@ test "a menu picks a tool" with scenarios {
     press(console, "punch\r", "Acute30")
     press(console, "{down}{down}\r", "\nbackgauge>")
     expect screen(console).contains("2 mm sheet, punch Gooseneck, die V8")
+  })
+}
+
+test "a paste stops at a menu that's left with no choice" with scenarios {
+  in_shop(() => {
+    console = open_console()
+    press(console, pasted(" DIE \nthickness 2"), "V40")
+    press(console, "\u{1b}", "\nbackgauge>")
+    press(console, "show\r", "Still needed: thickness, punch, die, bend.\nbackgauge>")
   })
 }
 
