@@ -27,6 +27,10 @@ pub type Plan = ready(Map<BendNumber, Position>) | refused(Map<BendNumber, Obsta
 
 // Where the finger would have to be, whether or not it can get there.
 pub fn position(tooling: Tooling, bend: Bend) -> Position {
+  // The other claims take their positions from here, so this ties them to the geometry's.
+  claim result.x == gauge_x(tooling, bend.angle, bend.flange)
+  claim result.r == gauge_r(tooling, bend.lift)
+
   Position { x: gauge_x(tooling, bend.angle, bend.flange), r: gauge_r(tooling, bend.lift) }
 }
 
