@@ -29,6 +29,7 @@ brake should confirm them, with a test bend, before the numbers are trusted.
    that can be reached is never refused.
 5. Changing one bend's flange changes only that bend's X.
 6. Reordering never loses, repeats or alters a bend.
+7. Adding, changing or removing a bend leaves the others alone.
 
 ## Other rules
 - A refused edit is kept, so that a setup can be mended over several lines. A line with a mistake in

@@ -46,20 +46,50 @@ or a piped line had a mistake, and 2 if the shop file, the input or the output c
 
 ## What's proved
 
+These hold for every line and every setup, as long as the program doesn't stop with a panic.
+
+**X and R**
 - An outside and an inside dimension give the same X just when they match. Up to 90 degrees, that
   means that they differ by the thickness. How much they differ on a more open bend is only tested.
-- The positions worked out for an accepted setup are all within the gauge's X and R travel, and no R
-  is below the die's shoulder.
-- A setup is refused just when one of its bends can't be reached, and the refusal holds exactly
-  those bends.
-- Changing one bend's flange changes no other bend's X, and no R.
-- Reordering loses, repeats and alters no bend, and an accepted order is the one that was asked for.
+- A longer flange moves X by just as much. How much the bend takes off it is only tested.
+- R is the die's height, plus half the thickness rounded up to a micrometre, plus the lift.
+
+**Answers**
+- If the gauge in the shop file can reach every bend, an edit or `show` is answered with a row for
+  each, in order, that has its name and its own X and R in micrometres. No such X or R is outside
+  the travel, and no such R is below the die's shoulder. Reading that file is only tested, and so is
+  laying the rows out as text.
+- If it can't, the answer has no positions, and has a line that names each bend at fault, and no
+  other. An unfinished setup gets no positions either. Whether a bend fits the tools depends on its
+  curve's width and length, which are only tested.
+- The reason found for a refused bend is true, and is the first that applies in NOTES.md's list.
+  Putting it into words is only tested.
+- The bend that's picked for the offer to edit is the refused one that would be made first. Making
+  the offer is only tested.
+- Apart from prompts, menus and the usage, nothing goes to standard output but the answer to the
+  latest line. That every line is passed on as it was typed, and every answer printed, is only
+  tested.
+
+**Commands**
+- A line is read as the command that it spells, with each word in its place, none ignored and no
+  number rounded. A command that's well formed is carried out, unless it names a tool or a bend that
+  isn't there, or is an order that doesn't name every bend once.
+- A `flange` line changes no other bend's X, and no R.
+- `change` replaces the whole bend in its place. It, `bend` and `remove` leave the other bends, their
+  order, the thickness and the tools alone, and a new thickness or tool alters no bend.
+- Reordering loses, repeats and alters no bend, and gives the order that was asked for.
 - A line with a mistake in it changes nothing.
 
 ## What's only tested
 
-- The X and R formulas. X is compared with worked examples and with generated parts drawn from their
-  geometry, to within 1.5 µm. That the floating-point results are in range is checked on every call.
-- Reading the shop file and the commands, accepting every valid order, and printing the positions and
-  refusals. Generated edits are compared with a plain model.
-- Completion, menus and the offer to edit, on a simulated terminal.
+- The dimensions of a bend's curve, which use floating point. They're compared with worked examples,
+  and with generated drawings at any angle, to the nearest micrometre. X is compared with generated
+  parts to within 1.5 µm. All of those share the bend model, so they can't show that it suits your
+  machine.
+- Whole answers, word for word, against a plain model. That covers generated edits, and every
+  combination of a few sheets, tools, angles, flanges and lifts.
+- Reading the shop file, the `tools` and `help` lists, the error messages and the exit codes.
+- Completion, menus, pasting and the offer to edit, on a simulated terminal.
+
+That the floating-point results are in range is checked on every call, and the program stops if one
+isn't.
