@@ -75,8 +75,8 @@ These hold for every line and every setup, as long as the program doesn't stop w
   number rounded. A command that's well formed is carried out, unless it names a tool or a bend that
   isn't there, or is an order that doesn't name every bend once.
 - A `flange` line changes no other bend's X, and no R.
-- `change` replaces the whole bend in its place. It, `bend` and `remove` leave the other bends, their
-  order, the thickness and the tools alone, and a new thickness or tool alters no bend.
+- `change` replaces the whole bend in its place. It, `bend` and `remove` leave the other bends,
+  their order, the thickness and the tools alone, and a new thickness or tool alters no bend.
 - Reordering loses, repeats and alters no bend, and gives the order that was asked for.
 - A line with a mistake in it changes nothing.
 
