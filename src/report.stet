@@ -25,11 +25,23 @@ pub fn refused(
 ) -> Text {
   claim shows_refusal(result, tooling, bends, obstacles.keys())
 
-  lines = obstacles.map((number, obstacle) => {
-    "Refused: {bend_name(number)} {explain(gauge, tooling, obstacle)}.\n"
-  })
+  var text = heading(tooling) + lay_out(bend_rows(bends, none))
+  spec table_text = text
+  spec var lines = List<Text>()
+  for number, obstacle in obstacles {
+    invariant text == table_text + lines.join("")
+    invariant lines.size == obstacles.size - _rest.size()
+    invariant every index, line in lines {
+      line.starts_with("Refused: B{Int(obstacles.keys()[index])} ")
+    }
 
-  heading(tooling) + lay_out(bend_rows(bends, none)) + lines.join("")
+    line = "Refused: {bend_name(number)} {explain(gauge, tooling, obstacle)}.\n"
+    text.add(line)
+    spec lines = lines + [line]
+  }
+
+  prove names_in_turn(Lines { all: lines }, obstacles.keys())
+  text
 }
 
 pub fn incomplete(setup: Setup) -> Text {
@@ -152,12 +164,17 @@ pub spec fn shows_positions(text: Str, tooling: Tooling, bends: Bends) -> Bool {
 // The text is the heading, a table with no positions, and a line that names each of these bends.
 pub spec fn shows_refusal(text: Str, tooling: Tooling, bends: Bends, named: [BendNumber]) -> Bool {
   any rows: List<Row> {
-    lists_bends(rows, bends) and (every row in rows { row.size == 6 }) and any lines: List<Text> {
-      text == heading(tooling) + lay_out(rows) + lines.join("")
-        and lines.size == named.size
-        and every index, number in named { lines[index].starts_with("Refused: B{Int(number)} ") }
+    lists_bends(rows, bends) and (every row in rows { row.size == 6 }) and any lines: Lines {
+      text == heading(tooling) + lay_out(rows) + lines.all.join("") and names_in_turn(lines, named)
     }
   }
+}
+
+spec data Lines { all: List<Text> }
+
+spec fn names_in_turn(lines: Lines, named: [BendNumber]) -> Bool {
+  lines.all.size == named.size
+    and every index, number in named { lines.all[index].starts_with("Refused: B{Int(number)} ") }
 }
 
 // The text is a table with no positions, if there are any bends, and then what's missing.
