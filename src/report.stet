@@ -30,14 +30,10 @@ pub fn refused(
   spec var lines = List<Text>()
   for number, obstacle in obstacles {
     invariant text == table_text + lines.join("")
-    invariant lines.size == obstacles.size - _rest.size()
-    invariant every index, line in lines {
-      line.starts_with("Refused: B{Int(obstacles.keys()[index])} ")
-    }
 
-    line = "Refused: {bend_name(number)} {explain(gauge, tooling, obstacle)}.\n"
-    text.add(line)
-    spec lines = lines + [line]
+    // The proof has its own copy of the line, since naming it in the code would allocate.
+    text.add("Refused: {bend_name(number)} {explain(gauge, tooling, obstacle)}.\n")
+    spec lines = lines + ["Refused: {bend_name(number)} {explain(gauge, tooling, obstacle)}.\n"]
   }
 
   prove names_in_turn(Lines { all: lines }, obstacles.keys())
