@@ -47,6 +47,14 @@ test "a flange has to lie across the die" {
   expect refusal(bend_of(9.998)) is none
 }
 
+// Each of these reaches the shoulder while the sheet is flat, and is drawn in as it's bent. The
+// faces meet 11.3 mm from the shoulder at 90 degrees, and 30.9 mm from it at 30.
+test "a flange that would slip off the shoulder is refused" {
+  acute = sample_tooling(punch: "Acute30", die: "V16-30")
+  expect refusal(bend_of(10)) is some(:flange_too_short(_, _))
+  expect refusal(bend_of(12, angle: 30), acute) is some(:flange_too_short(_, _))
+}
+
 test "a flange has to hold its half of a wide curve" {
   punch = Punch { name: "wide", angle: 88, radius: 26 }
   tooling = Tooling { ..sample_tooling(die: "V40"), punch }
