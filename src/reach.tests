@@ -1,5 +1,7 @@
+import math { pi }
 import ./samples { bend_of, sample_shop, sample_tooling }
-import ./shop { Punch, Travel }
+import ./shop { Die, Punch, Travel }
+import ./units { Length }
 
 fn numbered(bends: [Bend]) -> Bends {
   var part = Bends()
@@ -102,4 +104,46 @@ test "a refusal names each bend at fault, and no other" {
   :refused(obstacles) =
     plan(sample_shop().gauge, sample_tooling(), bends) else panic("it's refused")
   expect obstacles.keys() == [BendNumber(1), BendNumber(3)]
+}
+
+type PartSize = Length where it <= 200
+
+// Draws the finished part in the die, and returns how far the tip of its outer face is from the
+// centre line. It's negative if the flange ends inside the curve.
+fn tip_from_centre(tooling: Tooling, angle: Angle, outside: Millimetres) -> F64 {
+  outer = max(0.16 * F64(tooling.die.opening), F64(tooling.punch.radius)) + F64(tooling.thickness)
+  half_angle = F64(angle) * pi / 360.0
+
+  // Both of these run along the leg, from the corner where the outer faces would meet.
+  to_curve = outer / half_angle.tan()
+  to_tip = F64(outside) + if angle < 90 { to_curve - outer } else { 0.0 }
+  if to_tip < to_curve { -1.0 } else { to_tip * half_angle.sin() }
+}
+
+test "a flange is long enough just when it rests on the shoulder, both flat and bent" (
+  sizes: (PartSize, PartSize, PartSize),
+  angle: Angle,
+  outside: PartSize,
+) {
+  // The sheet and the punch are drawn smaller than the die, so that most bends fit in it.
+  (thickness, radius, opening) = (sizes.0.div(8, :up), sizes.1.div(4, :up), sizes.2)
+  tooling = Tooling {
+    thickness,
+    punch: Punch { name: "punch", angle, radius },
+    die: Die { name: "die", angle, opening, height: 100 },
+  }
+
+  anywhere = Travel { low: -1000, high: 1000 }
+  bend = bend_of(outside, angle)
+  shoulder = F64(opening) / 2.0
+  flat = F64(position(tooling, bend).x)
+
+  // The flange may be 2 µm out either way, for the rounding of X and of its limit.
+  match refusal(bend, tooling, Gauge { x: anywhere, r: anywhere }) {
+    none => expect flat > shoulder and tip_from_centre(tooling, angle, outside + 0.002) >= shoulder
+    some(:flange_too_short(_, _)) => {
+      expect flat <= shoulder or tip_from_centre(tooling, angle, outside - 0.002) < shoulder
+    }
+    some(other) => expect other is :wider_than_die(_)
+  }
 }
