@@ -18,8 +18,10 @@ brake should confirm them, with a test bend, before the numbers are trusted.
   table of the point where the finger touches the sheet: the die's height plus half the thickness.
   The operator may add a lift to a bend, up or down, for an edge that an earlier bend has moved.
 - **What else "can't be reached"?** An R outside the gauge's travel, an angle sharper than the punch
-  or the die, a bend wider than the die's opening, and a flange too short to lie across that opening
-  or to hold its half of the curve. Tonnage, and collisions with the formed part, aren't checked.
+  or the die, a bend wider than the die's opening, and a flange too short to rest on the die's
+  shoulder, either flat or at its finished angle. In a 16 mm die, that's an outside flange under
+  11.314 mm at 90 degrees. The shoulder is taken as sharp, with no margin, so a tool maker's chart
+  may ask for more. Tonnage, and collisions with the formed part, aren't checked.
 
 ## Rules that must always hold
 1. An outside dimension and the inside dimension that matches it give the same X.

@@ -61,7 +61,7 @@ These hold for every line and every setup, as long as the program doesn't stop w
   laying the rows out as text.
 - If it can't, the answer has no positions, and has a line that names each bend at fault, and no
   other. An unfinished setup gets no positions either. Whether a bend fits the tools depends on its
-  curve's width and length, which are only tested.
+  curve's width and on how much of the flange is drawn into the die, which are only tested.
 - The reason found for a refused bend is true, and is the first that applies in NOTES.md's list.
   Putting it into words is only tested.
 - The bend that's picked for the offer to edit is the refused one that would be made first. Making
@@ -86,6 +86,7 @@ These hold for every line and every setup, as long as the program doesn't stop w
   and with generated drawings at any angle, to the nearest micrometre. X is compared with generated
   parts to within 1.5 µm. All of those share the bend model, so they can't show that it suits your
   machine.
+- That an accepted flange stays on the die's shoulder, against generated drawings of the bent part.
 - Whole answers, word for word, against a plain model. That covers generated edits, and every
   combination of a few sheets, tools, angles, flanges and lifts.
 - Reading the shop file, the `tools` and `help` lists, the error messages and the exit codes.

@@ -16,6 +16,7 @@ pub data Curve {
   half_deduction: Millimetres,     // how much longer an outside dimension is than the flat flange
   half_allowance: Millimetres,     // the flat length that goes into one half of the curve
   width: Millimetres,              // across the outer face, from where the curve starts to its end
+  leg_in_die: Millimetres,         // once it's bent, from the curve's end to the die's shoulder
 }
 
 // In air bending, the sheet takes this share of the die's opening as its inside radius.
@@ -31,12 +32,18 @@ pub fn curve(tooling: Tooling, angle: Angle) -> Curve {
   is_sharp = angle <= 90
   setback = if is_sharp { 1.0 } else { half_turn.tan() }
   half_allowance = half_turn * (radius + k_factor(radius, thickness) * thickness)
+  width = 2.0 * (radius + thickness) * half_turn.sin()
+
+  // The room on each side of the curve, which the sloping leg has to cross. A curve that's as wide
+  // as the die leaves none.
+  beside_curve = max(F64(tooling.die.opening) - width, 0.0) / 2.0
 
   Curve {
     inside_to_outside: if is_sharp { tooling.thickness } else { rounded(thickness * setback) },
     half_deduction: rounded((radius + thickness) * setback - half_allowance),
     half_allowance: rounded(half_allowance),
-    width: rounded(2.0 * (radius + thickness) * half_turn.sin()),
+    width: rounded(width),
+    leg_in_die: rounded(beside_curve / (F64(angle).to_radians() / 2.0).sin()),
   }
 }
 
@@ -47,7 +54,7 @@ fn k_factor(radius: F64, thickness: F64) -> F64 {
 }
 
 fn rounded(millimetres: F64) -> Millimetres {
-  Millimetres.from_float(millimetres, :half_up) else panic("a curve is at most a few kilometres")
+  Millimetres.from_float(millimetres, :half_up) else panic("every dimension is under 10,000 km")
 }
 
 // X is the distance from the die's centre line to the finger, which is the flange's flat length.

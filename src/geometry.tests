@@ -126,6 +126,11 @@ test "a curve has the dimensions of its drawing, with any sheet and tools" (
   expect is_nearest(shape.half_deduction, outer_end - half_arc)
   expect is_nearest(shape.half_allowance, half_arc)
   expect is_nearest(shape.width, chord)
+
+  // Along the leg, from the corner where the outer faces would meet.
+  half_angle = F64(angle) * pi / 360.0
+  (to_shoulder, to_curve) = (F64(opening) / 2.0 / half_angle.sin(), outer / half_angle.tan())
+  expect is_nearest(shape.leg_in_die, max(to_shoulder - to_curve, 0.0))
 }
 
 // Half a micrometre, and a nanometre for the floats' own error.

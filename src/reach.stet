@@ -43,8 +43,8 @@ fn obstacle(gauge: Gauge, tooling: Tooling, angle: Angle, at: Position) -> Obsta
   bend = curve(tooling, angle)
   if bend.width > tooling.die.opening { return :wider_than_die(bend.width) }
 
-  // The flange has to pass the die's rear shoulder, and be long enough for its half of the curve.
-  shortest = max(tooling.die.opening.div(2, :down) + 0.001, bend.half_allowance)
+  // The flange has to pass the die's rear shoulder, and still reach it once it's been drawn in.
+  shortest = max(tooling.die.opening.div(2, :down) + 0.001, bend.half_allowance + bend.leg_in_die)
   if at.x < shortest { return :flange_too_short(at.x, shortest) }
   if at.r < tooling.die.height { return :below_shoulder(at.r) }
 
@@ -92,7 +92,8 @@ spec fn is_first_reason(gauge: Gauge, tooling: Tooling, bend: Bend, reason: Obst
 }
 
 spec fn is_long_enough(tooling: Tooling, angle: Angle, x: Millimetres) -> Bool {
-  x * 2 > tooling.die.opening and x >= curve(tooling, angle).half_allowance
+  shape = curve(tooling, angle)
+  x * 2 > tooling.die.opening and x - shape.half_allowance >= shape.leg_in_die
 }
 
 pub fn plan(gauge: Gauge, tooling: Tooling, bends: Bends) -> Plan {

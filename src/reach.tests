@@ -45,8 +45,13 @@ test "a bend can be as sharp as both tools, and no sharper" {
 }
 
 test "a flange has to lie across the die" {
-  expect refusal(bend_of(9.997)) == :flange_too_short(8, 8.001)
-  expect refusal(bend_of(9.998)) is none
+  // A bend this open draws nothing in, so it's the flat sheet that sets the limit.
+  expect refusal(bend_of(8.114, angle: 170)) == :flange_too_short(8, 8.001)
+  expect refusal(bend_of(8.115, angle: 170)) is none
+
+  // At 90 degrees, the limit is the opening over the square root of 2.
+  expect refusal(bend_of(11.313)) == :flange_too_short(9.316, 9.317)
+  expect refusal(bend_of(11.314)) is none
 }
 
 // Each of these reaches the shoulder while the sheet is flat, and is drawn in as it's bent. The
@@ -60,8 +65,9 @@ test "a flange that would slip off the shoulder is refused" {
 test "a flange has to hold its half of a wide curve" {
   punch = Punch { name: "wide", angle: 88, radius: 26 }
   tooling = Tooling { ..sample_tooling(die: "V40"), punch }
-  expect refusal(bend_of(27.999), tooling) == :flange_too_short(21.205, 21.206)
-  expect refusal(bend_of(28), tooling) is none
+  expect refusal(bend_of(27.999), tooling) == :flange_too_short(21.205, 21.49)
+  expect refusal(bend_of(28.283), tooling) == :flange_too_short(21.489, 21.49)
+  expect refusal(bend_of(28.284), tooling) is none
 }
 
 test "the half of the curve that a flange has to hold depends on the angle" {
@@ -72,8 +78,9 @@ test "the half of the curve that a flange has to hold depends on the angle" {
     die: sample_tooling(die: "V16-30").die,
   }
 
-  expect refusal(bend_of(7.999, angle: 30), tooling) == :flange_too_short(9.816, 9.817)
-  expect refusal(bend_of(8, angle: 30), tooling) is none
+  expect refusal(bend_of(7.999, angle: 30), tooling) == :flange_too_short(9.816, 10.87)
+  expect refusal(bend_of(9.052, angle: 30), tooling) == :flange_too_short(10.869, 10.87)
+  expect refusal(bend_of(9.053, angle: 30), tooling) is none
 }
 
 test "a curve may be as wide as the die, and no wider" {
@@ -88,8 +95,8 @@ test "20 mm typed for 2.0 doesn't fit in the die" {
 
 test "the tools' limits come before the gauge's" {
   // Each of these is outside the travel too, in X, in R or in both.
-  expect refusal(bend_of(1)) == :flange_too_short(-0.997, 8.001)
-  expect refusal(bend_of(9, lift: 200)) == :flange_too_short(7.003, 8.001)
+  expect refusal(bend_of(1)) == :flange_too_short(-0.997, 9.317)
+  expect refusal(bend_of(9, lift: 200)) == :flange_too_short(7.003, 9.317)
   expect refusal(bend_of(each(50, 700), lift: -50)) == :below_shoulder(51)
   expect refusal(bend_of(700, lift: -2)) == :below_shoulder(99)
 

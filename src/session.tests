@@ -69,7 +69,7 @@ test "each of the other refusals gives its reason" {
   expect last_line(["bend 90 50 outside", "thickness 20"])
     == "Refused: B1 curves across 31905 µm, more than the die's opening of 16000 µm."
   expect last_line(["bend 90 9 outside"])
-    == "Refused: B1 has too short a flange: X is 7003 µm, and these tools need 8001 µm."
+    == "Refused: B1 has too short a flange: X is 7003 µm, and these tools need 9317 µm."
   expect last_line(["bend 90 50 outside lift 200"])
     == "Refused: B1 needs R 301000 µm, outside the travel of 60000 to 250000 µm."
 }

@@ -134,7 +134,11 @@ fn Model.verdict(self, shape: Shape) -> Verdict {
   outside = shape.flange.length + if shape.flange.is_inside { nearest(sheet * tangent) } else { 0 }
   x = outside + nearest(compensation / 2.0)
   r = @die.height + (@sheet.thickness + 1) / 2 + 1000 * shape.lift.millimetres
-  shortest = max(@die.opening / 2 + 1, nearest(arc / 2.0))
+
+  // The finished leg runs from the corner, past the curve's end, to the shoulder.
+  half_angle = (pi - turn) / 2.0
+  straight = F64(@die.opening) / 2.0 / half_angle.sin() - (radius + sheet) / half_angle.tan()
+  shortest = max(@die.opening / 2 + 1, nearest(arc / 2.0) + nearest(straight))
 
   :refused(
     if degrees < @punch.sharpest {
