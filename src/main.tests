@@ -222,6 +222,16 @@ test "menus put the bends in order" with scenarios {
   })
 }
 
+test "typing B1 in the order's menu picks B1, and not B10" with scenarios {
+  in_shop(() => {
+    console = open_console("bend 90 120.5 outside\n" + "bend 90 20 outside\n".repeat(9))
+    press(console, "order\r", "B10: 90 20 outside")
+    console.type_text("B1\r")
+    expect becomes_true(1s, () => screen(console).contains("Step 2"))
+    expect screen(console).contains("Step 1 B1: 90 120.5 outside")
+  })
+}
+
 test "Esc or Ctrl-C partway through the menus leaves the order alone" with scenarios {
   in_shop(() => {
     console = open_console(tooling_lines + three_bends)
