@@ -1,6 +1,8 @@
 // These tests run the real main on a simulated machine.
 import extra/tui
 import server/scenarios { CommandResult, HostProcess, becomes_true, run_command, start_command }
+import ./command { bend_arguments }
+import ./reach { Bend }
 import ./samples { shop_file }
 
 const small_shop = """
@@ -229,6 +231,24 @@ test "typing B1 in the order's menu picks B1, and not B10" with scenarios {
     console.type_text("B1\r")
     expect becomes_true(1s, () => screen(console).contains("Step 2"))
     expect screen(console).contains("Step 1 B1: 90 120.5 outside")
+  })
+}
+
+// Names up to B21 have each other's digits, both at the start and in another order.
+test "names typed in the order's menus give that order, whatever the bends are" (
+  bends: [Bend; 21],
+  ranks: [u8; 21],
+) with scenarios {
+  numbers = List.filled_by(21, index => index + 1).sorted_by(number => ranks[number - 1])
+  names = numbers.map(number => "B{number}")
+  in_shop(() => {
+    console = open_console()
+    console.type_text(pasted(bends.map(bend => "bend {bend_arguments(bend)}").join("\n")))
+    console.type_text("order\r{names[..20].join("\r")}\rquit\r")
+    expect console.wait_for_exit(1s) == 0
+
+    rows = screen(console).lines().filter(row => row.contains("side ")).last_items(21)
+    expect rows.map(row => Text(row.words().list()[1])) == names
   })
 }
 
