@@ -46,6 +46,7 @@ brake should confirm them, with a test bend, before the numbers are trusted.
 - `new` forgets the thickness and the tools as well as the bends. Nothing is saved between runs.
 - `change` replaces the whole bend, so a lift that isn't retyped goes back to 0.
 - Commands and names can be typed in either case. A tool's name is one word.
+- Typing in a menu narrows it, and Enter picks the marked line. A bend's whole name marks that bend.
 - A line that starts with # is skipped, in the shop file and at the console.
 - Lengths have up to 3 decimals and go up to a kilometre, and angles have up to 2. More decimals are
   rejected, and never rounded. Zeros at the end don't count, and 2.54e1 is read as 25.4.

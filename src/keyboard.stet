@@ -6,7 +6,7 @@ import terminal
 import extra/prompt
 import ./command { Mistake, Verb, bend_name }
 import ./completion
-import ./reach { Bends }
+import ./reach { BendNumber, Bends }
 import ./session { Session }
 
 // Fails with NoTerminal, before it has read anything, if the terminal can't be drawn on.
@@ -81,12 +81,20 @@ fn choose_name(question: Str, names: [Text]) -> Text? { names[try choose(questio
 fn choose_order(bends: Bends) -> List<Text>? {
   var left = bends.keys(), order = List<Text>()
   while not left.is_empty() {
-    labels = left.map(number => "{bend_name(number)}: {command.bend_arguments(bends[number])}")
+    labels = bend_labels(bends, left)
     index = if left.size == 1 { 0 } else { try choose("Step {order.size + 1}", labels) }
     order.push(bend_name(left.remove(index)))
   }
 
   order
+}
+
+// Typing B1 in a menu matches B1 and B10 equally well, and the tie goes to the shorter label. So
+// these are padded, until only their names differ in length.
+fn bend_labels(bends: Bends, numbers: [BendNumber]) -> List<Text> {
+  details = numbers.map(number => command.bend_arguments(bends[number]))
+  width = details.map(detail => detail.size).max() else 0
+  List.filled_by(numbers.size, at => "{bend_name(numbers[at])}: {details[at].pad_end(width)}")
 }
 
 // Returns none at Esc or Ctrl-C.
