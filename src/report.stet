@@ -41,7 +41,7 @@ pub fn refused(
 }
 
 pub fn incomplete(setup: Setup) -> Text {
-  claim shows_incomplete(result, setup.bends)
+  claim shows_incomplete(result, setup)
 
   var missing = List<Text>()
   if setup.thickness is none { missing.push("thickness") }
@@ -49,6 +49,7 @@ pub fn incomplete(setup: Setup) -> Text {
   if setup.die is none { missing.push("die") }
   if setup.bends.is_empty() { missing.push("bend") }
 
+  prove lists_missing(missing, setup)
   so_far = if setup.bends.is_empty() { "" } else { lay_out(bend_rows(setup.bends, none)) }
   "{so_far}Still needed: {missing.join(", ")}.\n"
 }
@@ -173,22 +174,40 @@ spec fn names_in_turn(lines: Lines, named: [BendNumber]) -> Bool {
     and every index, number in named { lines.all[index].starts_with("Refused: B{Int(number)} ") }
 }
 
-// The text is a table with no positions, if there are any bends, and then what's missing.
-pub spec fn shows_incomplete(text: Str, bends: Bends) -> Bool {
-  if bends.is_empty() { return text.starts_with("Still needed: ") }
-  any rows: List<Row> {
-    lists_bends(rows, bends)
-      and (every row in rows { row.size == 6 })
-      and text.starts_with(lay_out(rows) + "Still needed: ")
+// The text is a table with no positions, if there are any bends, then what's missing, and no more.
+pub spec fn shows_incomplete(text: Str, setup: Setup) -> Bool {
+  any missing: List<Text> {
+    needed = "Still needed: " + missing.join(", ") + ".\n"
+    lists_missing(missing, setup)
+      and if setup.bends.is_empty() {
+        text == needed
+      } else {
+        any rows: List<Row> {
+          lists_bends(rows, setup.bends)
+            and (every row in rows { row.size == 6 })
+            and text == lay_out(rows) + needed
+        }
+      }
   }
+}
+
+spec fn lists_missing(missing: [Text], setup: Setup) -> Bool {
+  (every word in missing { word is "thickness" | "punch" | "die" | "bend" })
+    and missing.has("thickness") == (setup.thickness is none)
+    and missing.has("punch") == (setup.punch is none)
+    and missing.has("die") == (setup.die is none)
+    and missing.has("bend") == setup.bends.is_empty()
 }
 
 // Below the header there's a row for each bend, in order, that starts with its name and what was
 // typed.
 spec fn lists_bends(rows: [Row], bends: Bends) -> Bool {
-  rows.size == bends.size + 1 and rows[0].size >= 6 and every step in 0..bends.size {
-    starts_with_bend(rows[step + 1], step + 1, bends.keys()[step], bends.values()[step])
-  }
+  rows.size == bends.size + 1
+    and rows[0].size >= 6
+    and rows[0][..6] == ["step", "bend", "angle", "flange (mm)", "side", "lift (mm)"]
+    and every step in 0..bends.size {
+      starts_with_bend(rows[step + 1], step + 1, bends.keys()[step], bends.values()[step])
+    }
 }
 
 spec fn starts_with_bend(row: Row, step: Int, number: BendNumber, bend: Bend) -> Bool {

@@ -89,8 +89,8 @@ spec fn is_outcome(before: Session, typed: Command, after: Session) -> Bool {
 // text gives none, and names just the bends at fault.
 spec fn is_report(text: Str, session: Session) -> Bool {
   (gauge, bends) = (session.shop.gauge, session.setup.bends)
-  tooling = session.setup.tooling() else return report.shows_incomplete(text, bends)
-  if bends.is_empty() { return report.shows_incomplete(text, bends) }
+  tooling = session.setup.tooling() else return report.shows_incomplete(text, session.setup)
+  if bends.is_empty() { return report.shows_incomplete(text, session.setup) }
   if every _, bend in bends { can_reach(gauge, tooling, bend) } {
     return report.shows_positions(text, tooling, bends)
   }
