@@ -59,10 +59,10 @@ These hold for every line and every setup, as long as the program doesn't stop w
   each, in order, that has its name and its own X and R in micrometres. No such X or R is outside
   the travel, and no such R is below the die's shoulder. Reading that file is only tested, and so is
   laying the rows out as text.
-- If it can't, the answer has no positions, and has a line that names each bend at fault, and no
+- If it can't, the table has no positions, and there's a line that names each bend at fault, and no
   other. An unfinished setup gets no positions either. Whether a bend fits the tools depends on its
   curve's width and on how much of the flange is drawn into the die, which are only tested.
-- The reason found for a refused bend is true, and is the first that applies in NOTES.md's list.
+- The reason on a refused bend's line is true, and is the first that applies in NOTES.md's list.
   Putting it into words is only tested.
 - The bend that's picked for the offer to edit is the refused one that would be made first. Making
   the offer is only tested.

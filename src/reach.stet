@@ -66,7 +66,7 @@ pub spec fn can_reach(gauge: Gauge, tooling: Tooling, bend: Bend) -> Bool {
 
 // Whether this is the reason to give for the bend. It has to be true, with the right numbers in it,
 // and no reason that NOTES.md puts ahead of it may be true as well.
-spec fn is_first_reason(gauge: Gauge, tooling: Tooling, bend: Bend, reason: Obstacle) -> Bool {
+pub spec fn is_first_reason(gauge: Gauge, tooling: Tooling, bend: Bend, reason: Obstacle) -> Bool {
   (at, shape, die) = (position(tooling, bend), curve(tooling, bend.angle), tooling.die)
   suits_punch = bend.angle >= tooling.punch.angle
   suits_both = suits_punch and bend.angle >= die.angle

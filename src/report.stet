@@ -23,7 +23,7 @@ pub fn refused(
   bends: Bends,
   obstacles: Map<BendNumber, Obstacle>,
 ) -> Text {
-  claim shows_refusal(result, tooling, bends, obstacles.keys())
+  claim shows_refusal(result, gauge, tooling, bends, obstacles)
 
   var text = heading(tooling) + lay_out(bend_rows(bends, none))
   spec table_text = text
@@ -36,7 +36,7 @@ pub fn refused(
     spec lines = lines + ["Refused: {bend_name(number)} {explain(gauge, tooling, obstacle)}.\n"]
   }
 
-  prove names_in_turn(Lines { all: lines }, obstacles.keys())
+  prove explains_in_turn(Lines { all: lines }, gauge, tooling, obstacles)
   text
 }
 
@@ -158,20 +158,36 @@ pub spec fn shows_positions(text: Str, tooling: Tooling, bends: Bends) -> Bool {
   }
 }
 
-// The text is the heading, a table with no positions, and a line that names each of these bends.
-pub spec fn shows_refusal(text: Str, tooling: Tooling, bends: Bends, named: [BendNumber]) -> Bool {
+// The text is the heading, a table with no positions, and a line for each of these obstacles.
+pub spec fn shows_refusal(
+  text: Str,
+  gauge: Gauge,
+  tooling: Tooling,
+  bends: Bends,
+  obstacles: Map<BendNumber, Obstacle>,
+) -> Bool {
   any rows: List<Row> {
     lists_bends(rows, bends) and (every row in rows { row.size == 6 }) and any lines: Lines {
-      text == heading(tooling) + lay_out(rows) + lines.all.join("") and names_in_turn(lines, named)
+      text == heading(tooling) + lay_out(rows) + lines.all.join("")
+        and explains_in_turn(lines, gauge, tooling, obstacles)
     }
   }
 }
 
 spec data Lines { all: List<Text> }
 
-spec fn names_in_turn(lines: Lines, named: [BendNumber]) -> Bool {
-  lines.all.size == named.size
-    and every index, number in named { lines.all[index].starts_with("Refused: B{Int(number)} ") }
+// Each line has a bend's name and the words for its reason. `explain` is never shown a bend, so it
+// can't give away another's position.
+spec fn explains_in_turn(
+  lines: Lines,
+  gauge: Gauge,
+  tooling: Tooling,
+  obstacles: Map<BendNumber, Obstacle>,
+) -> Bool {
+  lines.all.size == obstacles.size and every index, number in obstacles.keys() {
+    reason = explain(gauge, tooling, obstacles.values()[index])
+    lines.all[index] == "Refused: B{Int(number)} {reason}.\n"
+  }
 }
 
 // The text is a table with no positions, if there are any bends, then what's missing, and no more.

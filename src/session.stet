@@ -1,6 +1,6 @@
 // Answers one typed line at a time. It uses no ports, so it's the same at a terminal and in a pipe.
 import ./command { Command, Mistake, bend_name }
-import ./reach { Bend, BendNumber, Plan, can_reach }
+import ./reach { Bend, BendNumber, Obstacle, Plan, can_reach, is_first_reason }
 import ./report
 import ./setup { BadOrder, NoSuchBend, Setup, is_removed, is_replaced, names_each_once }
 import ./shop { Shop }
@@ -86,7 +86,7 @@ spec fn is_outcome(before: Session, typed: Command, after: Session) -> Bool {
 }
 
 // If the shop's own gauge can reach every bend, the text gives their positions. If it can't, the
-// text gives none, and names just the bends at fault.
+// text gives none, and names just the bends at fault, each with the right reason.
 spec fn is_report(text: Str, session: Session) -> Bool {
   (gauge, bends) = (session.shop.gauge, session.setup.bends)
   tooling = session.setup.tooling() else return report.shows_incomplete(text, session.setup)
@@ -95,9 +95,11 @@ spec fn is_report(text: Str, session: Session) -> Bool {
     return report.shows_positions(text, tooling, bends)
   }
 
-  any named: List<BendNumber> {
-    report.shows_refusal(text, tooling, bends, named)
-      and (every number in named { bends.has(number) })
+  any named: Map<BendNumber, Obstacle> {
+    report.shows_refusal(text, gauge, tooling, bends, named)
+      and (every number, reason in named {
+        bends.get(number) is some(bend) and is_first_reason(gauge, tooling, bend, reason)
+      })
       and every number, bend in bends { named.has(number) != can_reach(gauge, tooling, bend) }
   }
 }
