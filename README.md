@@ -64,11 +64,12 @@ These hold for every line and every setup, as long as the program doesn't stop w
   curve's width and on how much of the flange is drawn into the die, which are only tested.
 - The reason on a refused bend's line is true, and is the first that applies in NOTES.md's list.
   Putting it into words is only tested.
+- No other line is answered with anything from the setup.
 - The bend that's picked for the offer to edit is the refused one that would be made first. Making
   the offer is only tested.
 - Apart from prompts, menus and the usage, nothing goes to standard output but the answer to the
-  latest line. That every line is passed on as it was typed, and every answer printed, is only
-  tested.
+  latest line. That every line is passed on as it was typed, to the setup that the last one left,
+  and that every answer is printed, is only tested.
 
 **Commands**
 - A line is read as the command that it spells, with each word in its place, none ignored and no

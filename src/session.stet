@@ -27,13 +27,16 @@ pub fn Session.answer(edit self, line: Str) -> Text {
     succeeds == is_possible(old self, typed) and (fails or is_outcome(old self, typed, self))
   }
 
-  // Every edit, and `show`, is answered with the setup as it is afterward.
+  // Each command gets its own kind of answer, and nothing besides.
   claim if command.parse(line) returns some(typed) {
-    if succeeds and typed is not :tools | :help | :quit { is_report(result, self) }
+    if succeeds { is_answer(result, typed, self) }
   }
 
   // Any other line is skipped, or else is a mistake.
-  claim if command.parse(line) returns none { succeeds and identical(self, old self) }
+  claim if command.parse(line) returns none {
+    succeeds and result == "" and identical(self, old self)
+  }
+
   claim if succeeds { command.parse(line) succeeds }
 
   typed = command.parse(line) else return ""
@@ -85,6 +88,17 @@ spec fn is_outcome(before: Session, typed: Command, after: Session) -> Bool {
   }
 }
 
+// Every edit, and `show`, is answered with the setup as it is afterward. No other answer depends on
+// the setup, so none can have a position in it.
+spec fn is_answer(text: Str, typed: Command, session: Session) -> Bool {
+  match typed {
+    :tools => text == report.tools(session.shop)
+    :help => text == report.help()
+    :quit => text == ""
+    else => is_report(text, session)
+  }
+}
+
 // If the shop's own gauge can reach every bend, the text gives their positions. If it can't, the
 // text gives none, and names just the bends at fault, each with the right reason.
 spec fn is_report(text: Str, session: Session) -> Bool {
@@ -107,7 +121,7 @@ spec fn is_report(text: Str, session: Session) -> Bool {
 fn Session.run(edit self, typed: Command) -> Text {
   claim succeeds == is_possible(old self, typed)
   claim if succeeds { is_outcome(old self, typed, self) } else { identical(self, old self) }
-  claim if succeeds and typed is not :tools | :help | :quit { is_report(result, self) }
+  claim if succeeds { is_answer(result, typed, self) }
 
   match typed {
     :thickness(thickness) => @setup.thickness = thickness
