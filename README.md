@@ -75,6 +75,7 @@ These hold for every line and every setup, as long as the program doesn't stop w
 - A line is read as the command that it spells, with each word in its place, none ignored and no
   number rounded. A command that's well formed is carried out, unless it names a tool or a bend that
   isn't there, or is an order that doesn't name every bend once.
+- A tool is picked by its whole name, in either case.
 - A `flange` line changes no other bend's X, and no R.
 - `change` replaces the whole bend in its place. It, `bend` and `remove` leave the other bends,
   their order, the thickness and the tools alone, and a new thickness or tool alters no bend.

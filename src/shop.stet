@@ -1,5 +1,5 @@
 // The shop's machine and tools, and the file that lists them.
-import unicode
+import unicode { name_key }
 import ./units { Angle, Length, Millimetres, Offset }
 
 // Both ends can be reached.
@@ -19,8 +19,8 @@ pub fn Travel.has(self, position: Millimetres) -> Bool { @low <= position <= @hi
 
 pub fn Shop.punch(self, name: Str) -> Punch? {
   claim match result {
-    some(found) => @punches.has(found) and is_same_name(found.name, name)
-    none => every punch in @punches { not is_same_name(punch.name, name) }
+    some(found) => @punches.has(found) and name_key(found.name) == name_key(name)
+    none => every punch in @punches { name_key(punch.name) != name_key(name) }
   }
 
   @punches.first_where(punch => is_same_name(punch.name, name))
@@ -28,8 +28,8 @@ pub fn Shop.punch(self, name: Str) -> Punch? {
 
 pub fn Shop.die(self, name: Str) -> Die? {
   claim match result {
-    some(found) => @dies.has(found) and is_same_name(found.name, name)
-    none => every die in @dies { not is_same_name(die.name, name) }
+    some(found) => @dies.has(found) and name_key(found.name) == name_key(name)
+    none => every die in @dies { name_key(die.name) != name_key(name) }
   }
 
   @dies.first_where(die => is_same_name(die.name, name))
@@ -39,7 +39,7 @@ pub fn Shop.punch_names(self) -> List<Text> { @punches.map(punch => punch.name) 
 
 pub fn Shop.die_names(self) -> List<Text> { @dies.map(die => die.name) }
 
-fn is_same_name(a: Str, b: Str) -> Bool { unicode.name_key(a) == unicode.name_key(b) }
+fn is_same_name(a: Str, b: Str) -> Bool { name_key(a) == name_key(b) }
 
 pub data BadShop { message: Text }
 
@@ -105,7 +105,7 @@ fn add_tool<T: Owned>(edit tools: Map<Text, T>, name: Str, take tool: T) {
     fail BadShop { message: "the name has a control character in it" }
   }
 
-  key = unicode.name_key(name)
+  key = name_key(name)
   if tools.has(key) { fail BadShop { message: "{name} is listed twice" } }
   tools[key] = tool
 }
