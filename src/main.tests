@@ -166,6 +166,14 @@ test "pasted lines run one by one, as far as a mistake" with scenarios {
 
 fn pasted(lines: Str) -> Text { "\u{1b}[200~{lines.replace("\n", "\r")}\u{1b}[201~\r" }
 
+// `io.print_error` lets colour codes through, and this one would hide all that's printed after it.
+test "a pasted colour code doesn't reach the screen in an error" with scenarios {
+  in_shop(() => {
+    console = open_console()
+    press(console, pasted("remove \u{1b}[8m"), "not \"\u{fffd}[8m\"\nbackgauge>")
+  })
+}
+
 test "a paste stops at quit, with no offer to edit" with scenarios {
   in_shop(() => {
     console = open_console(tooling_lines)
