@@ -5,7 +5,9 @@ SPEC.md gives no formulas and no machine. These are the answers in use, and some
 brake should confirm them, with a test bend, before the numbers are trusted.
 
 - **Which bend model?** Air bending, by DIN 6935. The inside radius is 16% of the die's opening, or
-  the punch's radius if that's larger. Material and springback aren't asked for.
+  the punch's radius if that's larger. Material and springback aren't asked for. The deduction
+  is taken at every angle, so at 170 degrees, 2 mm of sheet in a 16 mm die loses 114 µm. Tables that
+  take none above 165 degrees will differ by that much.
 - **Is the angle the one between the legs, or the one bent through?** The one between the legs, so
   180 would be flat.
 - **Where does a dimension end on a sharp bend?** From 90 degrees up, where the legs' faces would
@@ -14,6 +16,10 @@ brake should confirm them, with a test bend, before the numbers are trusted.
   only one X, and it means that the order of the bends changes no X or R. An inside dimension is
   corrected for its own bend only, so one that starts at an earlier bend has to be typed from that
   bend's outer face.
+- **Will anyone type a channel's width from the inside?** In 2 mm sheet, a web that's 100 outside is
+  96 inside, but only 98 gives the same X. Typing 96 gives an X that's 2 mm short, with no warning.
+  The alternative is a way to say that a flange starts at another bend, since the console can't
+  tell.
 - **What is R measured from, and what could put it below the shoulder?** R is the height above the
   table of the point where the finger touches the sheet: the die's height plus half the thickness.
   The operator may add a lift to a bend, up or down, for an edge that an earlier bend has moved.
@@ -21,7 +27,17 @@ brake should confirm them, with a test bend, before the numbers are trusted.
   or the die, a bend wider than the die's opening, and a flange too short to rest on the die's
   shoulder, either flat or at its finished angle. In a 16 mm die, that's an outside flange under
   11.314 mm at 90 degrees. The shoulder is taken as sharp, with no margin, so a tool maker's chart
-  may ask for more. Tonnage, and collisions with the formed part, aren't checked.
+  may ask for more. Tonnage, and collisions with the formed part, aren't checked. So 60 mm plate in
+  a 16 mm die is accepted at 170 degrees.
+- **Should a number with an exponent be rejected?** It's read exactly, so 2.54e1 is 25.4, but the
+  typo 4e2 is 400. The alternative is to accept only digits and a point.
+- **Should piped input stop at a mistake?** It goes on, so after `thickness 3,0` the positions are
+  for the thickness before, and the exit code is 1. The alternative is to stop, as a paste does.
+- **Is piped input that leaves a setup unfinished a failure?** It prints what's still needed, and
+  exits with 0. The alternative is 1, so that 0 always comes with positions.
+- **Should a menu ignore case?** extra/prompt's menus match case once a capital is typed. So
+  GOOSENECK doesn't find Gooseneck, and in a shop with v8 and V80, typing V8 marks V80. The
+  alternative is a menu of our own.
 
 ## Rules that must always hold
 1. An outside dimension and the inside dimension that matches it give the same X.
@@ -36,7 +52,8 @@ brake should confirm them, with a test bend, before the numbers are trusted.
 ## Other rules
 - A refused edit is kept, so that a setup can be mended over several lines. A line with a mistake in
   it, such as an unknown tool, is reported on standard error and dropped.
-- Piped input goes on after a mistake. A paste at a terminal stops at one.
+- A paste at a terminal stops at a mistake, or at a menu that's left with no choice. If the terminal
+  doesn't mark pastes, its lines count as typed one by one.
 - Each refused bend gets one reason, and the tools' limits come before the gauge's. It's the first
   of these that applies: sharper than the punch, sharper than the die, wider than the die, too short
   a flange, R below the shoulder, X outside the travel, and R outside the travel.
@@ -45,9 +62,9 @@ brake should confirm them, with a test bend, before the numbers are trusted.
 - A bend keeps its name when it's moved, and a removed bend's name isn't used again until `new`.
 - `new` forgets the thickness and the tools as well as the bends. Nothing is saved between runs.
 - `change` replaces the whole bend, so a lift that isn't retyped goes back to 0.
-- Commands and names can be typed in either case. A tool's name is one word.
+- Commands and names can be typed on a line in either case. A tool's name is one word.
 - Typing in a menu narrows it, and Enter picks the marked line. A bend's whole name marks that bend.
 - A line that starts with # is skipped, in the shop file and at the console.
 - Lengths have up to 3 decimals and go up to a kilometre, and angles have up to 2. More decimals are
-  rejected, and never rounded. Zeros at the end don't count, and 2.54e1 is read as 25.4.
+  rejected, and never rounded. Zeros at the end don't count.
 - The ends of the travel can be reached, and R may be level with the shoulder.

@@ -37,8 +37,9 @@ After `flange B1 700 outside`, no positions are printed until that bend is mende
     Refused: B1 needs X 698003 µm, outside the travel of 5000 to 600000 µm.
 
 The angle is the one between the legs. A flange runs from the edge or face that touches the finger
-to the bend. A lift moves the finger up or down from the middle of the sheet's edge. `help` lists
-all the commands.
+to the bend, so give a channel's web by its outside width, and never from one inner face to the
+other. A lift moves the finger up or down from the middle of the sheet's edge. `help` lists all the
+commands.
 
 At a terminal, Tab completes names, `punch`, `die` or `order` alone opens a menu, and a refused bend
 is offered for editing. Lines can also be piped in. The exit code is 1 if the last setup was refused
