@@ -49,7 +49,6 @@ pub fn incomplete(setup: Setup) -> Text {
   if setup.die is none { missing.push("die") }
   if setup.bends.is_empty() { missing.push("bend") }
 
-  prove lists_missing(missing, setup)
   so_far = if setup.bends.is_empty() { "" } else { lay_out(bend_rows(setup.bends, none)) }
   "{so_far}Still needed: {missing.join(", ")}.\n"
 }
