@@ -65,7 +65,7 @@ These hold for every line and every setup, as long as the program doesn't stop w
   curve's width and on how much of the flange is drawn into the die, which are only tested.
 - The reason on a refused bend's line is true, and is the first that applies in NOTES.md's list.
   Putting it into words is only tested.
-- No other line is answered with anything from the setup.
+- `help`, `tools`, `quit` and a blank line are answered with nothing from the setup.
 - The bend that's picked for the offer to edit is the refused one that would be made first. Making
   the offer is only tested.
 - Apart from prompts, menus and the usage, nothing goes to standard output but the answer to the
@@ -76,7 +76,7 @@ These hold for every line and every setup, as long as the program doesn't stop w
 - A line is read as the command that it spells, with each word in its place, none ignored and no
   number rounded. A command that's well formed is carried out, unless it names a tool or a bend that
   isn't there, or is an order that doesn't name every bend once.
-- A tool is picked by its whole name, in either case.
+- A `punch` or `die` line picks a tool by its whole name, in either case.
 - A `flange` line changes no other bend's X, and no R.
 - `change` replaces the whole bend in its place. It, `bend` and `remove` leave the other bends,
   their order, the thickness and the tools alone, and a new thickness or tool alters no bend.
