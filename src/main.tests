@@ -11,9 +11,11 @@ const small_shop = """
   die V angle 88 opening 16 height 50
   """
 
-fn in_shop(scene: fn()) {
+fn in_shop(scene: fn()) { with_shop(shop_file, scene) }
+
+fn with_shop(listing: [u8], scene: fn()) {
   files: [(Str, [u8])] = [
-    ("shop.txt", shop_file),
+    ("shop.txt", listing),
     ("small.txt", small_shop),
     ("bad.txt", "\npunch P"),
   ]
@@ -202,6 +204,62 @@ test "a menu picks a tool" with scenarios {
     press(console, "punch\r", "Acute30")
     press(console, "{down}{down}\r", "\nbackgauge>")
     expect screen(console).contains("2 mm sheet, punch Gooseneck, die V8")
+  })
+}
+
+// Lists a punch and a die of each name. Each die has its own height, and so gives its own R.
+fn shop_of(names: [Text]) -> Text {
+  var listing = "gauge x 5 to 600 r 60 to 250\n"
+  for index, name in names {
+    listing.add("punch {name} angle 88 radius 0.8\n")
+    listing.add("die {name} angle 88 opening 16 height {100 + index}\n")
+  }
+
+  listing
+}
+
+const up = "\u{1b}[A"
+const page_up = "\u{1b}[5~"
+const page_down = "\u{1b}[6~"
+
+test "a menu's arrows wrap, its pages don't, and typing goes back to the top" with scenarios {
+  (keys, picked) = each(
+    ("", "V1"),
+    (up, "V25"),
+    ("{up}{down}{down}", "V2"),
+    ("\u{e}\u{e}\u{10}", "V2"),
+    (page_down, "V10"),
+    (page_down.repeat(4), "V25"),
+    ("{up}{page_up}", "V16"),
+    ("{down}{page_up}", "V1"),
+    ("{down}{down}2", "V2"),
+    ("2{down}", "V20"),
+    ("v2{down}", "V20"),
+    ("2{down}\u{7f}", "V1"),
+    ("zz\r{down}{up}\u{15}7", "V7"),
+  )
+  with_shop(shop_of(List.filled_by(25, index => "V{index + 1}")), () => {
+    console = open_console()
+    press(console, "die\r", "V10")
+    press(console, "{keys}\r", "\nDie {picked}\nStill needed: thickness, punch, bend.\nbackgauge>")
+  })
+}
+
+test "Esc, Ctrl-C or Ctrl-D leaves a menu with nothing picked" with scenarios {
+  in_shop(() => {
+    console = open_console()
+    press(console, "die\r", "V40")
+    press(console, "v1", "Die v1  2/4\n> V16\n  V16-30")
+    press(console, each("\u{1b}", "\u{3}", "\u{4}"), "die\nDie\nbackgauge>")
+    press(console, "show\r", "Still needed: thickness, punch, die, bend.\nbackgauge>")
+  })
+}
+
+test "an Enter that's pressed before a menu is on the screen picks nothing" with scenarios {
+  in_shop(() => {
+    console = open_console()
+    press(console, "die\r\r", "V40")
+    press(console, "{down}\r", "Die V16\nStill needed: thickness, punch, bend.\nbackgauge>")
   })
 }
 
