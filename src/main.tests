@@ -218,6 +218,29 @@ fn shop_of(names: [Text]) -> Text {
   listing
 }
 
+test "typing V8 in the die's menu picks v8, and not V80" with scenarios {
+  listing = """
+    gauge x 5 to 600 r 60 to 250
+    punch Gooseneck angle 85 radius 0.6
+    die v8 angle 88 opening 8 height 80
+    die V80 angle 88 opening 80 height 120
+    """
+  with_shop(listing, () => {
+    console = open_console("thickness 2\npunch Gooseneck\nbend 90 100 outside\n")
+    press(console, "die\r", "V80")
+    press(console, "V8\r", "98160   81000\nbackgauge>")
+  })
+}
+
+test "a menu finds a punch with caps lock on" with scenarios {
+  (typed, picked) = each(("GOOSENECK", "Gooseneck"), ("P88-r3", "P88-R3"), ("GOO", "Gooseneck"))
+  in_shop(() => {
+    console = open_console()
+    press(console, "punch\r", "Acute30")
+    press(console, "{typed}\r", "Punch {picked}\nStill needed: thickness, die, bend.\nbackgauge>")
+  })
+}
+
 const up = "\u{1b}[A"
 const page_up = "\u{1b}[5~"
 const page_down = "\u{1b}[6~"
