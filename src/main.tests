@@ -1,4 +1,5 @@
 // These tests run the real main on a simulated machine.
+import unicode
 import extra/tui
 import server/scenarios { CommandResult, HostProcess, becomes_true, run_command, start_command }
 import ./command { bend_arguments }
@@ -241,6 +242,50 @@ test "a menu finds a punch with caps lock on" with scenarios {
   })
 }
 
+// With so few letters, names often hold one another, or differ only by an accent.
+table Letter | small: Str | capital: Str {
+  v          | "v"        | "V"
+  e          | "e"        | "E"
+  accented   | "é"        | "É"
+  sharp_s    | "ß"        | "SS"
+  digit      | "8"        | "8"
+  dash       | "-"        | "-"
+}
+
+type Spelling = List<(Letter, Bool)> where 1 <= it.size <= 3
+
+fn spell(spelling: Spelling, swaps_case: Bool) -> Text {
+  spelling
+    .map(((letter, is_capital)) => if is_capital != swaps_case {
+      letter.capital
+    } else {
+      letter.small
+    })
+    .join("")
+}
+
+// Types the keys after a sheet and a bend. Returns the answers, without the prompts and menus.
+fn answers_to(keys: Str) -> Text {
+  console = open_console()
+  console.type_text("thickness 2\rbend 90 50 outside\r{keys}quit\r")
+  expect console.wait_for_exit(1s) == 0
+  console.stdout()
+}
+
+test "a whole name picks the same tool in a menu as on a line, whatever else is listed" (
+  spellings: [Spelling; 6],
+) with scenarios {
+  listed = spellings.map(spelling => spell(spelling, swaps_case: false))
+  typed = listed + spellings.map(spelling => spell(spelling, swaps_case: true))
+  names = Map.of(listed, name => (unicode.name_key(name), name)).values()
+  with_shop(shop_of(names), () => {
+    on_lines = answers_to(typed.map(name => "punch {name}\rdie {name}\r").join(""))
+    in_menus = answers_to(typed.map(name => "punch\r{name}\rdie\r{name}\r").join(""))
+    expect on_lines.count("48003") == 2 * typed.size - 1
+    expect in_menus == on_lines
+  })
+}
+
 const up = "\u{1b}[A"
 const page_up = "\u{1b}[5~"
 const page_down = "\u{1b}[6~"
@@ -327,13 +372,15 @@ test "typing B1 in the order's menu picks B1, and not B10" with scenarios {
 test "names typed in the order's menus give that order, whatever the bends are" (
   bends: [Bend; 21],
   ranks: [u8; 21],
+  is_lower_case: Bool,
 ) with scenarios {
   numbers = List.filled_by(21, index => index + 1).sorted_by(number => ranks[number - 1])
   names = numbers.map(number => "B{number}")
   in_shop(() => {
     console = open_console()
     console.type_text(pasted(bends.map(bend => "bend {bend_arguments(bend)}").join("\n")))
-    console.type_text("order\r{names[..20].join("\r")}\rquit\r")
+    typed = names[..20].map(name => if is_lower_case { name.lower_ascii() } else { name })
+    console.type_text("order\r{typed.join("\r")}\rquit\r")
     expect console.wait_for_exit(1s) == 0
 
     rows = screen(console).lines().filter(row => row.contains("side ")).last_items(21)
