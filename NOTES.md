@@ -35,9 +35,6 @@ brake should confirm them, with a test bend, before the numbers are trusted.
   for the thickness before, and the exit code is 1. The alternative is to stop, as a paste does.
 - **Is piped input that leaves a setup unfinished a failure?** It prints what's still needed, and
   exits with 0. The alternative is 1, so that 0 always comes with positions.
-- **Should a menu ignore case?** extra/prompt's menus match case once a capital is typed. So
-  GOOSENECK doesn't find Gooseneck, and in a shop with v8 and V80, typing V8 marks V80. The
-  alternative is a menu of our own.
 
 ## Rules that must always hold
 1. An outside dimension and the inside dimension that matches it give the same X.
@@ -48,6 +45,7 @@ brake should confirm them, with a test bend, before the numbers are trusted.
 5. Changing one bend's flange changes only that bend's X.
 6. Reordering never loses, repeats or alters a bend.
 7. Adding, changing or removing a bend leaves the others alone.
+8. A whole name picks the same tool in a menu as on a line.
 
 ## Other rules
 - A refused edit is kept, so that a setup can be mended over several lines. A line with a mistake in
@@ -62,8 +60,9 @@ brake should confirm them, with a test bend, before the numbers are trusted.
 - A bend keeps its name when it's moved, and a removed bend's name isn't used again until `new`.
 - `new` forgets the thickness and the tools as well as the bends. Nothing is saved between runs.
 - `change` replaces the whole bend, so a lift that isn't retyped goes back to 0.
-- Commands and names can be typed on a line in either case. A tool's name is one word.
-- Typing in a menu narrows it, and Enter picks the marked line. A bend's whole name marks that bend.
+- Commands and names can be typed in either case, on a line or in a menu. A tool's name is one word.
+- Typing in a menu narrows it, and Enter picks the marked line. A whole name marks that tool or
+  bend, whatever else is listed.
 - A line that starts with # is skipped, in the shop file and at the console.
 - Lengths have up to 3 decimals and go up to a kilometre, and angles have up to 2. More decimals are
   rejected, and never rounded. Zeros at the end don't count.

@@ -77,6 +77,8 @@ These hold for every line and every setup, as long as the program doesn't stop w
   number rounded. A command that's well formed is carried out, unless it names a tool or a bend that
   isn't there, or is an order that doesn't name every bend once.
 - A `punch` or `die` line picks a tool by its whole name, in either case.
+- When a whole name is typed in a menu, in either case, the choice with that name is ranked first.
+  That it's then marked, and that Enter picks it, is only tested.
 - A `flange` line changes no other bend's X, and no R.
 - `change` replaces the whole bend in its place. It, `bend` and `remove` leave the other bends,
   their order, the thickness and the tools alone, and a new thickness or tool alters no bend.

@@ -6,6 +6,7 @@ import terminal
 import extra/prompt
 import ./command { Mistake, Verb, bend_name }
 import ./completion
+import ./menu { Choice }
 import ./reach { BendNumber, Bends }
 import ./session { Session }
 
@@ -75,32 +76,29 @@ fn fill_from_menus(session: Session, line: Str) -> Text? {
   }
 }
 
-fn choose_name(question: Str, names: [Text]) -> Text? { names[try choose(question, names)] }
+fn choose_name(question: Str, names: [Text]) -> Text? {
+  names[try menu.choose(question, names.map(name => Choice { name, label: name }))]
+}
 
 // Asks for the bend at each step but the last, and returns their names.
 fn choose_order(bends: Bends) -> List<Text>? {
   var left = bends.keys(), order = List<Text>()
   while not left.is_empty() {
-    labels = bend_labels(bends, left)
-    index = if left.size == 1 { 0 } else { try choose("Step {order.size + 1}", labels) }
+    choices = bend_choices(bends, left)
+    index = if left.size == 1 { 0 } else { try menu.choose("Step {order.size + 1}", choices) }
     order.push(bend_name(left.remove(index)))
   }
 
   order
 }
 
-// Typing B1 in a menu matches B1 and B10 equally well, and the tie goes to the shorter label. So
-// these are padded, until only their names differ in length.
-fn bend_labels(bends: Bends, numbers: [BendNumber]) -> List<Text> {
+// Typing 1 in a menu matches B1 and B10 equally well, and the tie goes to the shorter label. So the
+// labels are padded, until only their names differ in length.
+fn bend_choices(bends: Bends, numbers: [BendNumber]) -> List<Choice> {
   details = numbers.map(number => command.bend_arguments(bends[number]))
   width = details.map(detail => detail.size).max() else 0
-  List.filled_by(numbers.size, at => "{bend_name(numbers[at])}: {details[at].pad_end(width)}")
-}
-
-// Returns none at Esc or Ctrl-C.
-fn choose(question: Str, choices: [Text]) -> Size? {
-  var menu = prompt.Menu.new(question, choices)
-  terminal.prompt(screen => with ScreenIo = screen {
-    menu.select() catch Interrupted(_) { none }
+  List.filled_by(numbers.size, at => {
+    name = bend_name(numbers[at])
+    Choice { name, label: "{name}: {details[at].pad_end(width)}" }
   })
 }

@@ -286,6 +286,13 @@ test "a whole name picks the same tool in a menu as on a line, whatever else is 
   })
 }
 
+test "a menu shows all of a name, with its accents" with scenarios {
+  long_name = "V".repeat(77) + "-30"  // The mark and the scrollbar take the other 3 columns.
+  with_shop(shop_of(["O\u{308}2", long_name]), () => {
+    press(open_console(), "die\r", "Die\n> O\u{308}2\n  {"V".repeat(77)}\n  -30")
+  })
+}
+
 const up = "\u{1b}[A"
 const page_up = "\u{1b}[5~"
 const page_down = "\u{1b}[6~"
