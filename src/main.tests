@@ -95,6 +95,63 @@ test "a mistake is reported with its line, and the rest is still read" with scen
   })
 }
 
+const one_of_each = """
+  gauge x 5 to 600 r 60 to 250
+  punch P88 angle 88 radius 0.8
+  die V16 angle 88 opening 16 height 100
+  """
+
+const job_start = "thickness 2\npunch P88\ndie V16\n"
+
+const start_answers =
+  "Still needed: punch, die, bend.\nStill needed: die, bend.\nStill needed: bend.\n"
+
+const first_table = """
+  2 mm sheet, punch P88, die V16
+  step  bend  angle  flange (mm)  side     lift (mm)  X (µm)  R (µm)
+     1  B1       90           50  outside          0   48003  101000
+
+  """
+
+test "a number with an exponent is a mistake" with scenarios {
+  with_shop(one_of_each, () => {
+    expect run_command("shop.txt", input: "{job_start}bend 90 4e2 outside\n") == CommandResult {
+      exit_code: 1,
+      stdout: start_answers,
+      stderr: "line 4: the flange must be 0.001 to 1000000 mm, with up to 3 decimals, not \"4e2\"\n",
+    }
+
+    job = "{job_start}bend 90 50 outside\nchange B1 9E1 60 outside\n"
+    expect run_command("shop.txt", input: job) == CommandResult {
+      exit_code: 1,
+      stdout: start_answers + first_table,
+      stderr: "line 5: the angle must be 0.01 to 179.99 degrees, with up to 2 decimals, not \"9E1\"\n",
+    }
+  })
+}
+
+test "a shop file with an exponent in it can't be used" with scenarios {
+  with_shop(one_of_each.replace("600", "6e2"), () => {
+    problem = `the travel must be -1000000 to 1000000 mm, with up to 3 decimals, not "6e2"`
+    expect run_command("shop.txt", input: "tools\n")
+      == CommandResult { exit_code: 2, stderr: "backgauge: in the shop file, line 1: {problem}\n" }
+  })
+}
+
+test "a number may have a sign, spare zeros, or a point at either end" with scenarios {
+  with_shop(one_of_each, () => {
+    job = "thickness 2.0000\npunch P88\ndie V16\nbend 90. +050.5 outside lift -.5\n"
+    expect run_command("shop.txt", input: job) == CommandResult {
+      stdout: start_answers + """
+        2 mm sheet, punch P88, die V16
+        step  bend  angle  flange (mm)  side     lift (mm)  X (µm)  R (µm)
+           1  B1       90         50.5  outside       -0.5   48503  100500
+
+        """,
+    }
+  })
+}
+
 test "stray bytes are a mistake, and never reach the screen" with scenarios {
   in_shop(() => {
     expect run_command("shop.txt", input: concat(["remove \u{1b}[2J", [0xff]])) == CommandResult {
