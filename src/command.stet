@@ -1,7 +1,7 @@
 // The lines that an operator can type.
 import ./geometry { Flange, Side }
 import ./reach { Bend, BendNumber }
-import ./units { Degrees, Length, Millimetres, Offset, as_typed }
+import ./units { Length, Offset, as_typed, spells_angle, spells_length }
 
 pub table Verb | arguments: Str                           | purpose: Str {
   thickness    | "MM"                                     | "set the sheet's thickness"
@@ -69,7 +69,7 @@ spec fn spells(words: [Str], typed: Command) -> Bool {
   (verb, rest) = (Verb.from_name(first.lower_ascii()), words[1..])
   match typed {
     :thickness(length) =>
-      verb == :thickness and rest.size == 1 and Millimetres.read(rest[0]) == length
+      verb == :thickness and rest.size == 1 and spells_length(rest[0], length)
     :punch(name) => verb == :punch and rest.size == 1 and rest[0] == name
     :die(name) => verb == :die and rest.size == 1 and rest[0] == name
     :bend(bend) => verb == :bend and spells_bend(rest, bend)
@@ -96,14 +96,14 @@ spec fn spells(words: [Str], typed: Command) -> Bool {
 spec fn spells_bend(words: [Str], bend: Bend) -> Bool {
   has_lift = words.size == 5
     and words[3].equals_no_case_ascii("lift")
-    and Millimetres.read(words[4]) == bend.lift
+    and spells_length(words[4], bend.lift)
   (has_lift or (words.size == 3 and bend.lift == 0))
-    and Degrees.read(words[0]) == bend.angle
+    and spells_angle(words[0], bend.angle)
     and spells_flange(words[1], words[2], bend.flange)
 }
 
 spec fn spells_flange(length: Str, side: Str, flange: Flange) -> Bool {
-  Millimetres.read(length) == flange.length and side.lower_ascii() == flange.side.name
+  spells_length(length, flange.length) and side.lower_ascii() == flange.side.name
 }
 
 pub spec fn spells_name(word: Str, number: BendNumber) -> Bool {

@@ -17,18 +17,37 @@ pub data BadNumber { name: Text, word: Text, expected: Text }
 pub fn BadNumber.message(self) -> Text { "the {@name} must be {@expected}, not \"{@word}\"" }
 
 pub fn parse_length(name: Str, word: Str) -> Length {
+  claim if succeeds { spells_length(word, result) }
+
   if Millimetres.read(word) is some(number) and Length.of(number) is some(length) { return length }
   fail BadNumber { name, word, expected: "0.001 to 1000000 mm, with up to 3 decimals" }
 }
 
 pub fn parse_offset(name: Str, word: Str) -> Offset {
+  claim if succeeds { spells_length(word, result) }
+
   if Millimetres.read(word) is some(number) and Offset.of(number) is some(offset) { return offset }
   fail BadNumber { name, word, expected: "-1000000 to 1000000 mm, with up to 3 decimals" }
 }
 
 pub fn parse_angle(word: Str) -> Angle {
+  claim if succeeds { spells_angle(word, result) }
+
   if Degrees.read(word) is some(number) and Angle.of(number) is some(angle) { return angle }
   fail BadNumber { name: "angle", word, expected: "0.01 to 179.99 degrees, with up to 2 decimals" }
+}
+
+pub spec fn spells_length(word: Str, length: Millimetres) -> Bool {
+  is_plain_number(word) and Millimetres.read(word) == length
+}
+
+pub spec fn spells_angle(word: Str, angle: Degrees) -> Bool {
+  is_plain_number(word) and Degrees.read(word) == angle
+}
+
+// Only digits, a point and a sign, as on a drawing. `Decimal.read` says where each may stand.
+spec fn is_plain_number(word: Str) -> Bool {
+  every byte in word.bytes { byte is '0'..='9' | '.' | '+' | '-' }
 }
 
 // Shows a number as it would be typed: 1.5, and not 1.500.

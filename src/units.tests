@@ -18,6 +18,40 @@ test "other spellings of an exact number are that number" {
   expect parse_length("flange", "2.54001e1") fails BadNumber { .. }
 }
 
+// The thousandths that a word spells, if it's digits with at most one point, after at most one
+// sign.
+fn thousandths(word: Str) -> Int? {
+  unsigned = word.strip_prefix("+") else word.strip_prefix("-") else word
+  (whole, after_point) = unsigned.cut('.')
+  digits = whole + (after_point else "")
+  if digits.is_empty() or not digits.bytes.all(byte => byte.is_digit()) { return none }
+
+  scaled = (try digits.to_int()) * 1000
+  divisor = 10.pow(digits.size - whole.size)
+  if scaled % divisor != 0 { return none }
+  if word.starts_with("-") { -scaled / divisor } else { scaled / divisor }
+}
+
+test "a short word is a number just when it's digits, with perhaps a point and a sign" {
+  marks = ["", "0", "4", ".", "+", "-", "e", "E", "_"]
+  start = "{each(marks)}{each(marks)}"
+  for third in marks {
+    for fourth in marks {
+      for fifth in marks {
+        word = "{start}{third}{fourth}{fifth}"
+        number = thousandths(word)
+        offset = some(parse_offset("lift", word).units) catch _ { none }
+        length = some(parse_length("flange", word).units) catch _ { none }
+        angle = some(parse_angle(word).units * 10) catch _ { none }
+        expect (word, offset) == (word, number)
+        expect length == if number is some(1..) { number } else { none }
+        expect angle
+          == if number is some(n) and 0 < n < 180_000 and n % 10 == 0 { number } else { none }
+      }
+    }
+  }
+}
+
 test "an angle is between folded and flat" {
   expect parse_angle(each("0", "180", "-90", "90.001", "right")) fails BadNumber { .. }
 }
