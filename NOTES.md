@@ -29,8 +29,6 @@ brake should confirm them, with a test bend, before the numbers are trusted.
   11.314 mm at 90 degrees. The shoulder is taken as sharp, with no margin, so a tool maker's chart
   may ask for more. Tonnage, and collisions with the formed part, aren't checked. So 60 mm plate in
   a 16 mm die is accepted at 170 degrees.
-- **Should a number with an exponent be rejected?** It's read exactly, so 2.54e1 is 25.4, but the
-  typo 4e2 is 400. The alternative is to accept only digits and a point.
 - **Should piped input stop at a mistake?** It goes on, so after `thickness 3,0` the positions are
   for the thickness before, and the exit code is 1. The alternative is to stop, as a paste does.
 - **Is piped input that leaves a setup unfinished a failure?** It prints what's still needed, and
@@ -64,6 +62,8 @@ brake should confirm them, with a test bend, before the numbers are trusted.
 - Typing in a menu narrows it, and Enter picks the marked line. A whole name marks that tool or
   bend, whatever else is listed.
 - A line that starts with # is skipped, in the shop file and at the console.
+- A number, on a line or in the shop file, is digits with at most one point, and perhaps a sign in
+  front. One with an exponent, such as 4e2, is a bad number.
 - Lengths have up to 3 decimals and go up to a kilometre, and angles have up to 2. More decimals are
   rejected, and never rounded. Zeros at the end don't count.
 - The ends of the travel can be reached, and R may be level with the shoulder.

@@ -68,8 +68,7 @@ spec fn spells(words: [Str], typed: Command) -> Bool {
   first = words.first() else return false
   (verb, rest) = (Verb.from_name(first.lower_ascii()), words[1..])
   match typed {
-    :thickness(length) =>
-      verb == :thickness and rest.size == 1 and spells_length(rest[0], length)
+    :thickness(length) => verb == :thickness and rest.size == 1 and spells_length(rest[0], length)
     :punch(name) => verb == :punch and rest.size == 1 and rest[0] == name
     :die(name) => verb == :die and rest.size == 1 and rest[0] == name
     :bend(bend) => verb == :bend and spells_bend(rest, bend)
@@ -94,9 +93,8 @@ spec fn spells(words: [Str], typed: Command) -> Bool {
 }
 
 spec fn spells_bend(words: [Str], bend: Bend) -> Bool {
-  has_lift = words.size == 5
-    and words[3].equals_no_case_ascii("lift")
-    and spells_length(words[4], bend.lift)
+  has_lift =
+    words.size == 5 and words[3].equals_no_case_ascii("lift") and spells_length(words[4], bend.lift)
   (has_lift or (words.size == 3 and bend.lift == 0))
     and spells_angle(words[0], bend.angle)
     and spells_flange(words[1], words[2], bend.flange)

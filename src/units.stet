@@ -19,22 +19,37 @@ pub fn BadNumber.message(self) -> Text { "the {@name} must be {@expected}, not \
 pub fn parse_length(name: Str, word: Str) -> Length {
   claim if succeeds { spells_length(word, result) }
 
-  if Millimetres.read(word) is some(number) and Length.of(number) is some(length) { return length }
+  if read_number<Millimetres>(word) is some(number) and Length.of(number) is some(length) {
+    return length
+  }
+
   fail BadNumber { name, word, expected: "0.001 to 1000000 mm, with up to 3 decimals" }
 }
 
 pub fn parse_offset(name: Str, word: Str) -> Offset {
   claim if succeeds { spells_length(word, result) }
 
-  if Millimetres.read(word) is some(number) and Offset.of(number) is some(offset) { return offset }
+  if read_number<Millimetres>(word) is some(number) and Offset.of(number) is some(offset) {
+    return offset
+  }
+
   fail BadNumber { name, word, expected: "-1000000 to 1000000 mm, with up to 3 decimals" }
 }
 
 pub fn parse_angle(word: Str) -> Angle {
   claim if succeeds { spells_angle(word, result) }
 
-  if Degrees.read(word) is some(number) and Angle.of(number) is some(angle) { return angle }
+  if read_number<Degrees>(word) is some(number) and Angle.of(number) is some(angle) { return angle }
   fail BadNumber { name: "angle", word, expected: "0.01 to 179.99 degrees, with up to 2 decimals" }
+}
+
+// `Decimal.read` alone would take an exponent, and so read the typo 4e2 as 400.
+fn read_number<D: Decimal>(word: Str) -> D? {
+  if word.bytes.all(byte => byte.is_digit() or byte is '.' | '+' | '-') {
+    D.read(word)
+  } else {
+    none
+  }
 }
 
 pub spec fn spells_length(word: Str, length: Millimetres) -> Bool {

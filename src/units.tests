@@ -14,8 +14,13 @@ test "a comma is neither a decimal point nor a separator" {
 }
 
 test "other spellings of an exact number are that number" {
-  expect parse_length("flange", each("+25.4", "025.4", "25.40000", "2.54e1")) == 25.4
-  expect parse_length("flange", "2.54001e1") fails BadNumber { .. }
+  expect parse_length("flange", each("+25.4", "025.4", "25.40000")) == 25.4
+}
+
+test "an exponent makes a bad number, even if it's exact" {
+  expect parse_length("flange", each("2.54e1", "2.54001e1", "254E-1", "25.4e0")) fails BadNumber {
+    ..,
+  }
 }
 
 // The thousandths that a word spells, if it's digits with at most one point, after at most one
