@@ -121,7 +121,7 @@ test "a number with an exponent is a mistake" with scenarios {
       stderr: "line 4: the flange must be 0.001 to 1000000 mm, with up to 3 decimals, not \"4e2\"\n",
     }
 
-    job = "{job_start}bend 90 50 outside\nchange B1 9E1 60 outside\n"
+    job = "{job_start}bend 90 50 outside\nchange B1 9E1 60 outside\nshow\n"
     expect run_command("shop.txt", input: job) == CommandResult {
       exit_code: 1,
       stdout: start_answers + first_table,
@@ -146,6 +146,36 @@ test "a number may have a sign, spare zeros, or a point at either end" with scen
         2 mm sheet, punch P88, die V16
         step  bend  angle  flange (mm)  side     lift (mm)  X (µm)  R (µm)
            1  B1       90         50.5  outside       -0.5   48503  100500
+
+        """,
+    }
+  })
+}
+
+test "piped input stops at its first mistake" with scenarios {
+  with_shop(one_of_each, () => {
+    job = "{job_start}bend 90 50 outside\nthickness 3,0\nbend 90 60 outside\n"
+    expect run_command("shop.txt", input: job) == CommandResult {
+      exit_code: 1,
+      stdout: start_answers + first_table,
+      stderr: "line 5: the thickness must be 0.001 to 1000000 mm, with up to 3 decimals, not \"3,0\"\n",
+    }
+  })
+}
+
+test "piped input goes on past a refusal, which a later line can mend" with scenarios {
+  with_shop(one_of_each, () => {
+    job = "{job_start}bend 90 700 outside\nflange B1 70 outside\nnew\n"
+    expect run_command("shop.txt", input: job) == CommandResult {
+      stdout: start_answers + """
+        2 mm sheet, punch P88, die V16
+        step  bend  angle  flange (mm)  side     lift (mm)
+           1  B1       90          700  outside          0
+        Refused: B1 needs X 698003 µm, outside the travel of 5000 to 600000 µm.
+        2 mm sheet, punch P88, die V16
+        step  bend  angle  flange (mm)  side     lift (mm)  X (µm)  R (µm)
+           1  B1       90           70  outside          0   68003  101000
+        Still needed: thickness, punch, die, bend.
 
         """,
     }
@@ -242,11 +272,12 @@ test "a paste stops at quit, with no offer to edit" with scenarios {
   })
 }
 
-test "a terminal that can't be drawn on gets plain lines" with scenarios {
+test "a terminal that can't be drawn on gets plain lines, even after a mistake" with scenarios {
   in_shop(() => {
     console = start_command("TERM=dumb shop.txt", has_terminal: true)
     press(console, "thickness 2\r", "Still needed: punch, die, bend.")
-    console.type_text("oops\rquit\r")
+    press(console, "oops\rdie V16\r", "Still needed: punch, bend.")
+    console.type_text("quit\r")
     expect console.wait_for_exit(1s) == 0
   })
 }
