@@ -24,6 +24,11 @@ claim before Session.answer(session, _) {
   }
 }
 
+// Only someone at a terminal is answered after a mistake.
+claim before Session.answer(_, _) {
+  Session.answer never failed or Terminal.is_terminal(:input) returned true
+}
+
 // Works out a press brake's backgauge positions. Type help for its commands.
 data Options {
   shop: cli.File,  // the file that lists the gauge's travel, the punches and the dies
