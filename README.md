@@ -42,8 +42,9 @@ other. A lift moves the finger up or down from the middle of the sheet's edge. `
 commands.
 
 At a terminal, Tab completes names, `punch`, `die` or `order` alone opens a menu, and a refused bend
-is offered for editing. Lines can also be piped in. The exit code is 1 if the last setup was refused
-or a piped line had a mistake, and 2 if the shop file, the input or the output can't be used.
+is offered for editing. Lines can also be piped in, and then they stop at the first mistake. The
+exit code is 1 if the last setup was refused or a piped line had a mistake, and 2 if the shop file,
+the input or the output can't be used.
 
 ## What's proved
 
@@ -85,6 +86,7 @@ These hold for every line and every setup, as long as the program doesn't stop w
   their order, the thickness and the tools alone, and a new thickness or tool alters no bend.
 - Reordering loses, repeats and alters no bend, and gives the order that was asked for.
 - A line with a mistake in it changes nothing.
+- Unless the input is a terminal, no line after a mistake is carried out or answered.
 
 ## What's only tested
 

@@ -36,30 +36,33 @@ data Options {
 
 Options is cli.Cli { shop as "SHOP" }
 
-// Answers each line of standard input, and returns how many had mistakes.
-fn read_lines(edit session: Session) -> Int {
-  var input = io.stdin(), line_number = 0, mistakes = 0
+// Answers each line of standard input. Returns false if it stopped at a mistake.
+fn read_lines(edit session: Session, stops_at_mistake: Bool) -> Bool {
+  var input = io.stdin(), line_number = 0
   while not session.has_quit {
     line = input.read_line() else break
     line_number += 1
     reply = session.answer(line.utf8_lossy()) catch Mistake(mistake) {
       io.print_error("line {line_number}: {printf.replace_control_chars(mistake.message)}")
-      mistakes += 1
+      if stops_at_mistake { return false }
       continue
     }
 
     io.write_stdout(reply)
   }
 
-  mistakes
+  true
 }
 
 // Returns false if piped input had a mistake. Someone at a terminal has already seen theirs.
 fn converse(edit session: Session) -> Bool {
-  if not Terminal.is_terminal(:input) { return read_lines(edit session) == 0 }
+  if not Terminal.is_terminal(:input) { return read_lines(edit session, stops_at_mistake: true) }
 
   io.print_error("Backgauge setup. Type lengths in mm, or help for the commands.")
-  keyboard.run(edit session) catch NoTerminal(_) { _ = read_lines(edit session) }
+  keyboard.run(edit session) catch NoTerminal(_) {
+    _ = read_lines(edit session, stops_at_mistake: false)
+  }
+
   true
 }
 

@@ -86,12 +86,27 @@ test "the travel is that of the shop in the file" with scenarios {
   })
 }
 
-test "a mistake is reported with its line, and the rest is still read" with scenarios {
+test "the first mistake is reported with its line, and no other is" with scenarios {
   in_shop(() => {
-    result = run_lines("\nthickness\nbend 90 50 outside\r\n")
-    expect result.stderr == "line 5: expected thickness MM\n"
-    expect result.stdout.ends_with("48003  101000\n")
-    expect result.exit_code == 1
+    expect run_lines("\nthickness\nbend 90 50 outside\noops\n") == CommandResult {
+      exit_code: 1,
+      stdout: start_answers,
+      stderr: "line 5: expected thickness MM\n",
+    }
+  })
+}
+
+test "a line may end in CR LF" with scenarios {
+  in_shop(() => {
+    expect run_lines("bend 90 50 outside\r\n").stdout.ends_with("48003  101000\n")
+  })
+}
+
+test "a mistake ends the console though the pipe is still open" with scenarios {
+  in_shop(() => {
+    process = start_command("shop.txt")
+    process.type_text("die V99\n")
+    expect process.wait_for_exit(1s) == 1
   })
 }
 
