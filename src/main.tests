@@ -197,6 +197,23 @@ test "piped input goes on past a refusal, which a later line can mend" with scen
   })
 }
 
+test "a piped job with no die is a failure, whether it ends or quits" with scenarios {
+  job = "thickness 2\npunch P88\nbend 90 50 outside\n" + each("", "quit\ndie V16\n")
+  with_shop(one_of_each, () => {
+    expect run_command("shop.txt", input: job) == CommandResult {
+      exit_code: 1,
+      stdout: """
+        Still needed: punch, die, bend.
+        Still needed: die, bend.
+        step  bend  angle  flange (mm)  side     lift (mm)
+           1  B1       90           50  outside          0
+        Still needed: die.
+
+        """,
+    }
+  })
+}
+
 test "stray bytes are a mistake, and never reach the screen" with scenarios {
   in_shop(() => {
     expect run_command("shop.txt", input: concat(["remove \u{1b}[2J", [0xff]])) == CommandResult {
