@@ -11,6 +11,7 @@ import terminal { NoTerminal }
 import ./command { Mistake }
 import ./keyboard
 import ./session { Session }
+import ./setup { Setup }
 import ./shop
 
 // Nothing is printed but the answer to the latest line, apart from the prompts and the usage.
@@ -68,7 +69,25 @@ fn converse(edit session: Session) -> Bool {
 
 fn report_error(message: Str) -> u8 { io.report(2, "backgauge: {system.unquoted_line(message)}") }
 
+// The last line that was answered left the setup with all four of its parts, or with none.
+spec fn ends_whole_or_empty() -> Bool {
+  Session.answer never called
+    or (last Session.answer(after_it, _) returned _ and has_all_or_nothing(after_it.setup))
+}
+
+spec fn has_all_or_nothing(setup: Setup) -> Bool {
+  has_bend = setup.bends.size > 0
+  (setup.thickness is not none) == has_bend
+    and (setup.punch is not none) == has_bend
+    and (setup.die is not none) == has_bend
+}
+
 fn main() -> u8 {
+  // Piped input never exits with 0 after a mistake, or on a half-made setup.
+  claim result != 0
+    or Terminal.is_terminal(:input) returned true
+    or (Session.answer never failed and ends_whole_or_empty())
+
   options = cli.read<Options>("backgauge") catch e { return cli.report(e) }
   listing = io.read_text(options.shop.path()) catch e { return report_error("{e}") }
   machine = shop.parse(listing) catch e { return report_error("in the shop file, {e.message}") }

@@ -214,6 +214,31 @@ test "a piped job with no die is a failure, whether it ends or quits" with scena
   })
 }
 
+test "a pipe exits with 0 just when its setup has every part or none" with scenarios {
+  parts = [
+    each("", "thickness 2\n"),
+    each("", "punch P88\n"),
+    each("", "die V16\n"),
+    each("", "bend 90 50 outside\n"),
+  ]
+  (job, given) = (parts.join(""), parts.count(part => not part.is_empty()))
+  with_shop(one_of_each, () => {
+    for ending in ["", "tools\n", "quit\nnew\n"] {
+      expect run_command("shop.txt", input: job + ending).exit_code
+        == if given is 0 | 4 { 0 } else { 1 }
+    }
+
+    expect run_command("shop.txt", input: "{job}new\n").exit_code == 0
+  })
+}
+
+test "a bend that was removed is no part of a piped setup" with scenarios {
+  in_shop(() => {
+    expect run_command("shop.txt", input: "bend 90 50 outside\nremove B1\n").exit_code == 0
+    expect run_lines("bend 90 50 outside\nremove B1\n").exit_code == 1
+  })
+}
+
 test "stray bytes are a mistake, and never reach the screen" with scenarios {
   in_shop(() => {
     expect run_command("shop.txt", input: concat(["remove \u{1b}[2J", [0xff]])) == CommandResult {
@@ -310,6 +335,16 @@ test "a terminal that can't be drawn on gets plain lines, even after a mistake" 
     press(console, "thickness 2\r", "Still needed: punch, die, bend.")
     press(console, "oops\rdie V16\r", "Still needed: punch, bend.")
     console.type_text("quit\r")
+    expect console.wait_for_exit(1s) == 0
+  })
+}
+
+test "a half-made setup at a terminal exits with 0" with scenarios {
+  in_shop(() => {
+    console = start_command(each("shop.txt", "TERM=dumb shop.txt"), has_terminal: true)
+    console.type_text("thickness 2\r")
+    expect becomes_true(1s, () => screen(console).contains("Still needed: punch, die, bend."))
+    if each(true, false) { console.type_text("quit\r") } else { console.close_input() }
     expect console.wait_for_exit(1s) == 0
   })
 }
