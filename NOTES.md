@@ -29,8 +29,6 @@ brake should confirm them, with a test bend, before the numbers are trusted.
   11.314 mm at 90 degrees. The shoulder is taken as sharp, with no margin, so a tool maker's chart
   may ask for more. Tonnage, and collisions with the formed part, aren't checked. So 60 mm plate in
   a 16 mm die is accepted at 170 degrees.
-- **Is piped input that leaves a setup unfinished a failure?** It prints what's still needed, and
-  exits with 0. The alternative is 1, so that 0 always comes with positions.
 
 ## Rules that must always hold
 1. An outside dimension and the inside dimension that matches it give the same X.
@@ -42,13 +40,17 @@ brake should confirm them, with a test bend, before the numbers are trusted.
 6. Reordering never loses, repeats or alters a bend.
 7. Adding, changing or removing a bend leaves the others alone.
 8. A whole name picks the same tool in a menu as on a line.
-9. Piped input never gives me positions after a mistake.
+9. Piped input never gives me positions after a mistake, and never exits with 0 on a half-made
+   setup.
 
 ## Other rules
 - A refused edit is kept, so that a setup can be mended over several lines. A line with a mistake in
   it, such as an unknown tool, is reported on standard error and dropped.
 - Input that isn't from a terminal stops at its first mistake, with exit code 1. A refused setup
   isn't a mistake. Someone at a terminal carries on after one, even if it can't be drawn on.
+- When such input ends, or reaches `quit`, a setup is half made if it holds a thickness, a tool or a
+  bend, but is still missing something. One that holds none of those exits with 0, and so does a
+  half-made one at a terminal.
 - A paste at a terminal stops at a mistake, or at a menu that's left with no choice. If the terminal
   doesn't mark pastes, its lines count as typed one by one.
 - Each refused bend gets one reason, and the tools' limits come before the gauge's. It's the first

@@ -43,8 +43,8 @@ commands.
 
 At a terminal, Tab completes names, `punch`, `die` or `order` alone opens a menu, and a refused bend
 is offered for editing. Lines can also be piped in, and then they stop at the first mistake. The
-exit code is 1 if the last setup was refused or a piped line had a mistake, and 2 if the shop file,
-the input or the output can't be used.
+exit code is 1 if the last setup was refused, or if piped input had a mistake or left the setup half
+made. It's 2 if the shop file, the input or the output can't be used.
 
 ## What's proved
 
@@ -86,7 +86,9 @@ These hold for every line and every setup, as long as the program doesn't stop w
   their order, the thickness and the tools alone, and a new thickness or tool alters no bend.
 - Reordering loses, repeats and alters no bend, and gives the order that was asked for.
 - A line with a mistake in it changes nothing.
-- Unless the input is a terminal, no line after a mistake is carried out or answered.
+- Unless the input is a terminal, no line after a mistake is carried out or answered. Nor is the
+  exit code 0 after a mistake, or when the setup has some of its thickness, punch, die and bends but
+  not all. That a good job does exit with 0 is only tested.
 
 ## What's only tested
 
@@ -97,7 +99,7 @@ These hold for every line and every setup, as long as the program doesn't stop w
 - That an accepted flange stays on the die's shoulder, against generated drawings of the bent part.
 - Whole answers, word for word, against a plain model. That covers generated edits, and every
   combination of a few sheets, tools, angles, flanges and lifts.
-- Reading the shop file, the `tools` and `help` lists, the error messages and the exit codes.
+- Reading the shop file, the `tools` and `help` lists, the error messages and the other exit codes.
 - Completion, menus, pasting and the offer to edit, on a simulated terminal.
 
 That the floating-point results are in range is checked on every call, and the program stops if one

@@ -1,7 +1,7 @@
 // backgauge SHOP
 //
-// Exits with 1 if the last setup was refused or a piped line had a mistake in it, and with 2 if the
-// shop file, the input or the output can't be used.
+// Exits with 1 if the last setup was refused, or if piped input had a mistake in it or left the
+// setup half made. Exits with 2 if the shop file, the input or the output can't be used.
 import cli
 import io
 import printf
@@ -41,6 +41,8 @@ Options is cli.Cli { shop as "SHOP" }
 fn read_lines(edit session: Session, stops_at_mistake: Bool) -> Bool {
   var input = io.stdin(), line_number = 0
   while not session.has_quit {
+    invariant not stops_at_mistake or ends_whole_or_empty() or not has_all_or_nothing(session.setup)
+
     line = input.read_line() else break
     line_number += 1
     reply = session.answer(line.utf8_lossy()) catch Mistake(mistake) {
@@ -55,9 +57,14 @@ fn read_lines(edit session: Session, stops_at_mistake: Bool) -> Bool {
   true
 }
 
-// Returns false if piped input had a mistake. Someone at a terminal has already seen theirs.
+// Returns false if piped input had a mistake or left the setup half made. Someone at a terminal has
+// already seen either.
 fn converse(edit session: Session) -> Bool {
-  if not Terminal.is_terminal(:input) { return read_lines(edit session, stops_at_mistake: true) }
+  claim if succeeds and result { may_count_as_success() }
+
+  if not Terminal.is_terminal(:input) {
+    return read_lines(edit session, stops_at_mistake: true) and not session.setup.is_half_made()
+  }
 
   io.print_error("Backgauge setup. Type lengths in mm, or help for the commands.")
   keyboard.run(edit session) catch NoTerminal(_) {
@@ -68,6 +75,24 @@ fn converse(edit session: Session) -> Bool {
 }
 
 fn report_error(message: Str) -> u8 { io.report(2, "backgauge: {system.unquoted_line(message)}") }
+
+fn main() -> u8 {
+  claim if result == 0 { may_count_as_success() }
+
+  options = cli.read<Options>("backgauge") catch e { return cli.report(e) }
+  listing = io.read_text(options.shop.path()) catch e { return report_error("{e}") }
+  machine = shop.parse(listing) catch e { return report_error("in the shop file, {e.message}") }
+
+  var session = Session.new(machine)
+  is_clean = converse(edit session) catch e { return report_error("{e}") }
+  if is_clean and session.first_refused() is none { 0 } else { 1 }
+}
+
+// Piped input is never a success after a mistake, or on a half-made setup.
+spec fn may_count_as_success() -> Bool {
+  Terminal.is_terminal(:input) returned true
+    or (Session.answer never failed and ends_whole_or_empty())
+}
 
 // The last line that was answered left the setup with all four of its parts, or with none.
 spec fn ends_whole_or_empty() -> Bool {
@@ -80,19 +105,4 @@ spec fn has_all_or_nothing(setup: Setup) -> Bool {
   (setup.thickness is not none) == has_bend
     and (setup.punch is not none) == has_bend
     and (setup.die is not none) == has_bend
-}
-
-fn main() -> u8 {
-  // Piped input never exits with 0 after a mistake, or on a half-made setup.
-  claim result != 0
-    or Terminal.is_terminal(:input) returned true
-    or (Session.answer never failed and ends_whole_or_empty())
-
-  options = cli.read<Options>("backgauge") catch e { return cli.report(e) }
-  listing = io.read_text(options.shop.path()) catch e { return report_error("{e}") }
-  machine = shop.parse(listing) catch e { return report_error("in the shop file, {e.message}") }
-
-  var session = Session.new(machine)
-  is_clean = converse(edit session) catch e { return report_error("{e}") }
-  if is_clean and session.first_refused() is none { 0 } else { 1 }
 }

@@ -254,7 +254,7 @@ test "each line is answered before the next is read" with scenarios {
     process.type_text("thickness 2\n")
     expect becomes_true(1s, () => process.stdout() == "Still needed: punch, die, bend.\n")
     process.type_text("quit\n")
-    expect process.wait_for_exit(1s) == 0
+    expect process.wait_for_exit(1s) == 1
   })
 }
 

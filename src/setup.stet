@@ -32,6 +32,12 @@ pub fn Setup.tooling(self) -> Tooling? {
   Tooling { thickness: try @thickness, punch: try @punch, die: try @die }
 }
 
+// Whether it holds a thickness, a tool or a bend, but is still missing something.
+pub fn Setup.is_half_made(self) -> Bool {
+  parts = [@thickness is not none, @punch is not none, @die is not none, not @bends.is_empty()]
+  parts.has(true) and parts.has(false)
+}
+
 // `==` alone would miss a new order, since Maps are equal whatever their order.
 pub fn Setup.is_same_as(self, other: Setup) -> Bool {
   self == other and @bends.keys() == other.bends.keys()
