@@ -1,34 +1,10 @@
 # Notes
 
 ## Open questions about the spec
-SPEC.md gives no formulas and no machine. These are the answers in use, and someone who runs the
-brake should confirm them, with a test bend, before the numbers are trusted.
-
-- **Which bend model?** Air bending, by DIN 6935. The inside radius is 16% of the die's opening, or
-  the punch's radius if that's larger. Material and springback aren't asked for. The deduction
-  is taken at every angle, so at 170 degrees, 2 mm of sheet in a 16 mm die loses 114 µm. Tables that
-  take none above 165 degrees will differ by that much.
-- **Is the angle the one between the legs, or the one bent through?** The one between the legs, so
-  180 would be flat.
-- **Where does a dimension end on a sharp bend?** From 90 degrees up, where the legs' faces would
-  meet. Below 90, at the tangent to the bend's curve, as in DIN 6935.
-- **Where does a flange start?** At whatever touches the finger. That's what lets one flange change
-  only one X, and it means that the order of the bends changes no X or R. An inside dimension is
-  corrected for its own bend only, so one that starts at an earlier bend has to be typed from that
-  bend's outer face.
-- **Will anyone type a channel's width from the inside?** In 2 mm sheet, a web that's 100 outside is
-  96 inside, but only 98 gives the same X. Typing 96 gives an X that's 2 mm short, with no warning.
-  The alternative is a way to say that a flange starts at another bend, since the console can't
-  tell.
-- **What is R measured from, and what could put it below the shoulder?** R is the height above the
-  table of the point where the finger touches the sheet: the die's height plus half the thickness.
-  The operator may add a lift to a bend, up or down, for an edge that an earlier bend has moved.
-- **What else "can't be reached"?** An R outside the gauge's travel, an angle sharper than the punch
-  or the die, a bend wider than the die's opening, and a flange too short to rest on the die's
-  shoulder, either flat or at its finished angle. In a 16 mm die, that's an outside flange under
-  11.314 mm at 90 degrees. The shoulder is taken as sharp, with no margin, so a tool maker's chart
-  may ask for more. Tonnage, and collisions with the formed part, aren't checked. So 60 mm plate in
-  a 16 mm die is accepted at 170 degrees.
+- **Should a menu pick a tool from part of its name?** It marks the best match, and Enter picks
+  that. So in a shop with V80 and no V8, typing V8 and Enter gives V80, where the line `die V8` is a
+  mistake. Likewise B1 marks B10 once B1 has its step. The alternative is to mark nothing until a
+  whole name is typed or an arrow is pressed.
 
 ## Rules that must always hold
 1. An outside dimension and the inside dimension that matches it give the same X.
@@ -44,6 +20,22 @@ brake should confirm them, with a test bend, before the numbers are trusted.
    setup.
 
 ## Other rules
+- Bends are air bends, by DIN 6935, with the deduction taken at every angle. The inside radius is
+  16% of the die's opening, or the punch's radius if that's larger. Material and springback aren't
+  asked for.
+- The angle is the one between the legs, so 180 would be flat.
+- From 90 degrees up, a dimension ends where the legs' faces would meet. Below 90, it ends at the
+  tangent to the bend's curve.
+- A flange starts at whatever touches the finger, so the order of the bends changes no X or R. An
+  inside dimension is corrected for its own bend only, so one that starts at an earlier bend has to
+  be typed from that bend's outer face.
+- R is the height above the table of the point where the finger touches the sheet: the die's height,
+  plus half the thickness, plus any lift.
+- Besides rules 2 and 3, a bend can't be reached if it's sharper than the punch or the die, if it's
+  wider than the die's opening, or if its flange is too short to rest on the die's shoulder, either
+  flat or at its finished angle. The shoulder is taken as sharp, with no margin. In a 16 mm die, the
+  shortest outside flange at 90 degrees is 11.314 mm.
+- Tonnage and collisions aren't checked.
 - A refused edit is kept, so that a setup can be mended over several lines. A line with a mistake in
   it, such as an unknown tool, is reported on standard error and dropped.
 - Input that isn't from a terminal stops at its first mistake, with exit code 1. A refused setup

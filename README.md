@@ -5,8 +5,12 @@ drawing gives it, in millimetres and degrees. It prints the backgauge's X and R 
 micrometres, or refuses the setup and names the bends that can't be reached.
 
 X is measured from the die's centre line, and R from the table. The bend model is DIN 6935 air
-bending, which hasn't been tried on a real machine: read the questions in [NOTES.md](NOTES.md), and
+bending, which hasn't been tried on a real machine: read its rules in [NOTES.md](NOTES.md), and
 make a test bend first.
+
+**An accepted setup isn't necessarily a safe one. Tonnage and collisions aren't checked.** The
+console doesn't know what load the press or the tools can bear, or whether the part will hit the
+punch, the die or the machine. It accepts 60 mm plate in a 16 mm die at 170 degrees.
 
 ## Running it
 
