@@ -81,7 +81,8 @@ These hold for every line and every setup, as long as the program doesn't stop w
 - A line is read as the command that it spells, with each word in its place, none ignored and no
   number rounded. A command that's well formed is carried out, unless it names a tool or a bend that
   isn't there, or is an order that doesn't name every bend once.
-- A word with anything in it but digits, a point and a sign is never read as a number.
+- No word on a line is read as a length or an angle if it has anything in it but digits, a point and
+  a sign. For the shop file, that's only tested.
 - A `punch` or `die` line picks a tool by its whole name, in either case.
 - When a whole name is typed in a menu, in either case, the choice with that name is ranked first.
   That it's then marked, and that Enter picks it, is only tested.
