@@ -1,13 +1,14 @@
 # Notes
 
 ## Open questions about the spec
-- **Should a menu pick a tool from part of its name?** It marks the best match, and Enter picks
-  that. So in a shop with V80 and no V8, typing V8 and Enter gives V80, where the line `die V8` is a
-  mistake. Likewise B1 marks B10 once B1 has its step. The alternative is to mark nothing until a
-  whole name is typed or an arrow is pressed.
+- **Should a lift be refused if it takes the finger off the standing flange?** With `from`, a
+  negative lift puts the finger on the earlier bend's curve. If that bend is sharper than 90
+  degrees, its flange leans away, so a positive lift misses the outermost point too. Either way the
+  sheet goes in further than X says. As the ticket asks, any lift is added to R, and only the usual
+  limits apply.
 
 ## Rules that must always hold
-1. An outside dimension and the inside dimension that matches it give the same X.
+1. An outside dimension and the inside dimension that matches it give the same X, on a web too.
 2. I'm never given an X or an R outside the gauge's travel.
 3. I'm never given an R that sets the finger below the die's shoulder.
 4. If a bend can't be reached, I get no positions at all, and the refusal names that bend. A setup
@@ -18,6 +19,7 @@
 8. A whole name picks the same tool in a menu as on a line.
 9. Piped input never gives me positions after a mistake, and never exits with 0 on a half-made
    setup.
+10. I never get positions for an order in which a bend is gauged from one that isn't made yet.
 
 ## Other rules
 - Bends are air bends, by DIN 6935, with the deduction taken at every angle. The inside radius is
@@ -26,15 +28,25 @@
 - The angle is the one between the legs, so 180 would be flat.
 - From 90 degrees up, a dimension ends where the legs' faces would meet. Below 90, it ends at the
   tangent to the bend's curve.
-- A flange starts at whatever touches the finger, so the order of the bends changes no X or R. An
-  inside dimension is corrected for its own bend only, so one that starts at an earlier bend has to
-  be typed from that bend's outer face.
+- A flange starts at the sheet's edge, or with `from B1` at B1, whose outer face stands against the
+  finger. Then `outside` runs between the outer faces, and has the X that it would have without
+  `from`. `inside` runs between the inner faces, and has that X plus the thickness. The order of the
+  bends changes no X or R.
 - R is the height above the table of the point where the finger touches the sheet: the die's height,
-  plus half the thickness, plus any lift.
+  plus half the thickness, plus any lift. With `from`, the outer radius takes the place of half the
+  thickness. That's the inside radius, to the nearest micrometre, plus the thickness.
+- `from` comes before `lift`. It's a mistake if it names a bend that isn't there, or the one that's
+  being changed. `flange` takes no `from`, and keeps the one that the bend has.
+- Removing a bend that others start at is a mistake, whose message names each of them. Several bends
+  may start at the same one, and a bend that starts at one may have another start at it.
+- A bend is refused if the one that it starts at comes later in the order, or is more open than 90
+  degrees. It isn't refused just because that one is. Two bends that start at each other are kept,
+  like any refused edit.
 - Besides rules 2 and 3, a bend can't be reached if it's sharper than the punch or the die, if it's
   wider than the die's opening, or if its flange is too short to rest on the die's shoulder, either
   flat or at its finished angle. The shoulder is taken as sharp, with no margin. In a 16 mm die, the
-  shortest outside flange at 90 degrees is 11.314 mm.
+  shortest outside flange at 90 degrees is 11.314 mm. With `from`, the shortest X is longer by the
+  outer radius, so that the earlier bend's curve doesn't rest on the shoulder.
 - Tonnage and collisions aren't checked.
 - A refused edit is kept, so that a setup can be mended over several lines. A line with a mistake in
   it, such as an unknown tool, is reported on standard error and dropped.
@@ -46,16 +58,21 @@
 - A paste at a terminal stops at a mistake, or at a menu that's left with no choice. If the terminal
   doesn't mark pastes, its lines count as typed one by one.
 - Each refused bend gets one reason, and the tools' limits come before the gauge's. It's the first
-  of these that applies: sharper than the punch, sharper than the die, wider than the die, too short
-  a flange, R below the shoulder, X outside the travel, and R outside the travel.
+  of these that applies: starts at a bend that isn't made yet, starts at one that's too open,
+  sharper than the punch, sharper than the die, wider than the die, too short a flange, R below the
+  shoulder, X outside the travel, and R outside the travel.
 - At a terminal, a line that changes the setup and leaves it refused is followed by an offer to edit
-  the refused bend that would be made first.
+  the refused bend that would be made first. The line that's offered keeps its `from` and its lift.
 - A bend keeps its name when it's moved, and a removed bend's name isn't used again until `new`.
 - `new` forgets the thickness and the tools as well as the bends. Nothing is saved between runs.
-- `change` replaces the whole bend, so a lift that isn't retyped goes back to 0.
+- `change` replaces the whole bend, so a lift that isn't retyped goes back to 0, and without `from`
+  it's gauged from the edge again.
 - Commands and names can be typed in either case, on a line or in a menu. A tool's name is one word.
 - Typing in a menu narrows it, and Enter picks the marked line. A whole name marks that tool or
-  bend, whatever else is listed.
+  bend, whatever else is listed. Part of a name marks the best match, so in a shop with V80 and no
+  V8, typing V8 and Enter gives V80.
+- Tables and the order's menu show `from B1` after the side. Tab completes `from`, then the name of
+  any bend but the one that's being changed, and then `lift`.
 - A line that starts with # is skipped, in the shop file and at the console.
 - A number, on a line or in the shop file, is digits with at most one point, and perhaps a sign in
   front. One with an exponent, such as 4e2, is a bad number.
