@@ -10,6 +10,9 @@ pub type Side = outside | inside
 
 pub data Flange { length: Length, side: Side }
 
+// What the finger touches: the sheet's edge, or the outer face of an earlier bend's flange.
+pub type Contact = edge | standing_flange
+
 // The dimensions of a bend's curve, each to the nearest micrometre.
 pub data Curve {
   inside_to_outside: Millimetres,  // how much longer an outside dimension is than an inside one
@@ -19,12 +22,14 @@ pub data Curve {
   leg_in_die: Millimetres,         // once it's bent, from the curve's end to the die's shoulder
 }
 
+type Share = Decimal(2)
+
 // In air bending, the sheet takes this share of the die's opening as its inside radius.
-const radius_per_opening = 0.16
+const radius_per_opening: Share = 0.16
 
 pub fn curve(tooling: Tooling, angle: Angle) -> Curve {
   thickness = F64(tooling.thickness)
-  radius = max(F64(tooling.punch.radius), radius_per_opening * F64(tooling.die.opening))
+  radius = max(F64(tooling.punch.radius), F64(radius_per_opening) * F64(tooling.die.opening))
   half_turn = (180.0 - F64(angle)).to_radians() / 2.0
 
   // How far a dimension runs past the start of the curve, for each unit of radius. It ends at the
@@ -57,46 +62,103 @@ fn rounded(millimetres: F64) -> Millimetres {
   Millimetres.from_float(millimetres, :half_up) else panic("every dimension is under 10,000 km")
 }
 
-// X is the distance from the die's centre line to the finger, which is the flange's flat length.
-pub fn gauge_x(tooling: Tooling, angle: Angle, flange: Flange) -> Millimetres {
+// The inside radius, to the nearest micrometre, plus the thickness. It's the same at any angle.
+pub fn outer_radius(tooling: Tooling) -> Millimetres {
+  claim {
+    inside = (result - tooling.thickness).units
+    exact = max(100 * tooling.punch.radius.units, 16 * tooling.die.opening.units)
+    -50 <= 100 * inside - exact <= 50
+  }
+
+  from_die =
+    tooling.die.opening.mul(radius_per_opening, :half_up) else panic("it's less than the opening")
+  max(tooling.punch.radius, from_die) + tooling.thickness
+}
+
+// X is the distance from the die's centre line to the finger. From an edge, that's the flange's
+// flat length.
+pub fn gauge_x(
+  tooling: Tooling,
+  angle: Angle,
+  flange: Flange,
+  contact: Contact = :edge,
+) -> Millimetres {
   bend = curve(tooling, angle)
-  outside = match flange.side {
-    :outside => flange.length
-    :inside => flange.length + bend.inside_to_outside
+  outside = match (flange.side, contact) {
+    (:outside, _) => flange.length
+    (:inside, :edge) => flange.length + bend.inside_to_outside
+
+    // The dimension starts at the inner face, and the finger is against the outer one.
+    (:inside, :standing_flange) => tooling.thickness + flange.length + bend.inside_to_outside
   }
 
   outside - bend.half_deduction
 }
 
 // R is the height above the table at which the finger touches the sheet. With no lift, that's the
-// middle of the edge of a sheet that lies on the die.
-pub fn gauge_r(tooling: Tooling, lift: Offset) -> Millimetres {
+// middle of the edge of a sheet that lies on the die, or where a standing flange's curve ends.
+pub fn gauge_r(tooling: Tooling, lift: Offset, contact: Contact = :edge) -> Millimetres {
   // If the middle falls between two micrometres, the finger takes the upper one.
-  claim tooling.thickness <= (result - lift - tooling.die.height) * 2 <= tooling.thickness + 0.001
+  claim if contact is :edge {
+    tooling.thickness <= (result - lift - tooling.die.height) * 2 <= tooling.thickness + 0.001
+  }
+
+  claim if contact is :standing_flange {
+    result == tooling.die.height + outer_radius(tooling) + lift
+  }
 
   // However thin the sheet is, only a negative lift can bring the finger down to the shoulder.
   claim if lift >= 0 { result > tooling.die.height }
 
-  tooling.die.height + tooling.thickness.div(2, :half_up) + lift
+  above_die = match contact {
+    :edge => tooling.thickness.div(2, :half_up)
+    :standing_flange => outer_radius(tooling)
+  }
+
+  tooling.die.height + above_die + lift
 }
 
 // A flange that's drawn longer moves the finger back by just as much.
-pub proof fn x_follows_the_flange(tooling: Tooling, angle: Angle, a: Flange, b: Flange) {
+pub proof fn x_follows_the_flange(
+  tooling: Tooling,
+  angle: Angle,
+  a: Flange,
+  b: Flange,
+  contact: Contact,
+) {
   require a.side == b.side
 
-  claim if gauge_x(tooling, angle, a) returns from_a {
-    if gauge_x(tooling, angle, b) returns from_b { from_a - from_b == a.length - b.length }
+  claim if gauge_x(tooling, angle, a, contact) returns from_a {
+    if gauge_x(tooling, angle, b, contact) returns from_b { from_a - from_b == a.length - b.length }
+  }
+}
+
+// Gauging from a standing flange adds the thickness to an inside dimension's X, and nothing to an
+// outside one's.
+pub proof fn x_of_a_web(tooling: Tooling, angle: Angle, flange: Flange) {
+  claim if gauge_x(tooling, angle, flange, :edge) returns from_edge {
+    if gauge_x(tooling, angle, flange, :standing_flange) returns from_bend {
+      from_bend == if flange.side is :inside { from_edge + tooling.thickness } else { from_edge }
+    }
   }
 }
 
 // Matching dimensions give the same X, and no others do.
-pub fn sides_agree(tooling: Tooling, angle: Angle, outside: Length, inside: Length) -> Bool {
+pub fn sides_agree(
+  tooling: Tooling,
+  angle: Angle,
+  outside: Length,
+  inside: Length,
+  contact: Contact,
+) -> Bool {
   claim result
 
-  from_outside = gauge_x(tooling, angle, Flange { length: outside, side: :outside })
-  from_inside = gauge_x(tooling, angle, Flange { length: inside, side: :inside })
+  from_outside = gauge_x(tooling, angle, Flange { length: outside, side: :outside }, contact)
+  from_inside = gauge_x(tooling, angle, Flange { length: inside, side: :inside }, contact)
 
-  // On a square or a sharp bend, matching dimensions differ by just the sheet's thickness.
-  difference = if angle <= 90 { tooling.thickness } else { curve(tooling, angle).inside_to_outside }
-  (from_outside == from_inside) == (outside - inside == difference)
+  // On a square or a sharp bend, matching dimensions differ by just the sheet's thickness. A web
+  // has such a bend at its start too.
+  at_start: Millimetres = if contact is :edge { 0 } else { tooling.thickness }
+  at_end = if angle <= 90 { tooling.thickness } else { curve(tooling, angle).inside_to_outside }
+  (from_outside == from_inside) == (outside - inside == at_start + at_end)
 }

@@ -62,6 +62,18 @@ expect gauge_r(tooling_for(1.5), -0.25) == 100.5
 expect gauge_r(tooling_for(1.519), 0) == 100.76
 expect gauge_r(tooling_for(0.001), 0) == 100.001
 
+test "a 2 mm channel's web has the same X from either side" {
+  expect gauge_x(tooling_for(2), 90, each(outside(100), inside(96)), :standing_flange) == 98.003
+}
+
+expect gauge_r(tooling_for(2), 0, :standing_flange) == 104.56
+expect gauge_r(tooling_for(2), 2.5, :standing_flange) == 107.06
+expect gauge_r(tooling_for(1.5, radius: 3), 0, :standing_flange) == 104.5
+
+// These dies give inside radii of 2.56048 and 2.56064 mm.
+expect outer_radius(tooling_for(2, opening: 16.003)) == 4.56
+expect outer_radius(tooling_for(2, opening: 16.004)) == 4.561
+
 type Thickness = Length where it <= 6
 type Leg = Length where it <= 2000
 
@@ -99,6 +111,26 @@ test "either face of a drawn part gives its flat length" (
   expect (F64(from_inside) - flat).abs() <= 0.0015
 }
 
+type StandingAngle = Angle where it <= 90
+
+test "either face of a drawn web puts the finger against the earlier bend's outer face" (
+  thickness: Thickness,
+  leg: Leg,
+  earlier: StandingAngle,
+  angle: Angle,
+) {
+  tooling = tooling_for(thickness, opening: 50)
+  (straight, inner, outer) = (F64(leg), 8.0, 8.0 + F64(thickness))
+  to_finger = F64(curve(tooling, angle).half_allowance) + straight + dimension_end(outer, earlier)
+  for (side, radius) in [(Side.outside, outer), (Side.inside, inner)] {
+    length = measure_face(dimension_end(radius, earlier) + straight, radius, angle)
+    x = gauge_x(tooling, angle, Flange { length, side }, :standing_flange)
+
+    // Up to four roundings: the drawing's, half the curve's length, and two of the code's.
+    expect (F64(x) - to_finger).abs() <= 0.002
+  }
+}
+
 type ToolSize = Length where it <= 200
 
 test "a curve has the dimensions of its drawing, with any sheet and tools" (
@@ -126,6 +158,7 @@ test "a curve has the dimensions of its drawing, with any sheet and tools" (
   expect is_nearest(shape.half_deduction, outer_end - half_arc)
   expect is_nearest(shape.half_allowance, half_arc)
   expect is_nearest(shape.width, chord)
+  expect is_nearest(outer_radius(tooling_for(thickness, opening, punch_radius)), outer)
 
   // Along the leg, from the corner where the outer faces would meet.
   half_angle = F64(angle) * pi / 360.0
@@ -140,4 +173,5 @@ test "the extremes of every input have an answer" {
   tooling = tooling_for(each(0.001, 1_000_000), each(0.001, 1_000_000), each(0.001, 1_000_000))
   angle: Angle = each(0.01, 90, 90.01, 179.99)
   expect gauge_x(tooling, angle, inside(1_000_000)) >= gauge_x(tooling, angle, outside(1_000_000))
+  expect gauge_r(tooling, 1_000_000, :standing_flange) > gauge_r(tooling, 1_000_000, :edge)
 }
