@@ -3,20 +3,20 @@ import ./geometry { Flange, Side }
 import ./reach { Bend, BendNumber }
 import ./units { Length, Offset, as_typed, spells_angle, spells_length }
 
-pub table Verb | arguments: Str                           | purpose: Str {
-  thickness    | "MM"                                     | "set the sheet's thickness"
-  punch        | "NAME"                                   | "pick the punch"
-  die          | "NAME"                                   | "pick the die"
-  bend         | "ANGLE MM outside|inside [lift MM]"      | "add a bend and its flange"
-  flange       | "BEND MM outside|inside"                 | "change a bend's flange"
-  change       | "BEND ANGLE MM outside|inside [lift MM]" | "retype a whole bend"
-  remove       | "BEND"                                   | "remove a bend"
-  order        | "BEND BEND ..."                          | "put all the bends in a new order"
-  show         | ""                                       | "print the positions"
-  tools        | ""                                       | "list the shop's tools"
-  new          | ""                                       | "start another part"
-  help         | ""                                       | "print this list"
-  quit         | ""                                       | "leave"
+pub table Verb | arguments: Str           | purpose: Str {
+  thickness    | "MM"                     | "set the sheet's thickness"
+  punch        | "NAME"                   | "pick the punch"
+  die          | "NAME"                   | "pick the die"
+  bend         | "ANGLE MM outside|inside [from BEND] [lift MM]" | "add a bend and its flange"
+  flange       | "BEND MM outside|inside" | "change a bend's flange"
+  change       | "BEND ANGLE MM outside|inside [from BEND] [lift MM]" | "retype a whole bend"
+  remove       | "BEND"                   | "remove a bend"
+  order        | "BEND BEND ..."          | "put all the bends in a new order"
+  show         | ""                       | "print the positions"
+  tools        | ""                       | "list the shop's tools"
+  new          | ""                       | "start another part"
+  help         | ""                       | "print this list"
+  quit         | ""                       | "leave"
 }
 
 pub fn Verb.usage(self) -> Text { "{@name} {@arguments}".trim() }
@@ -93,11 +93,21 @@ spec fn spells(words: [Str], typed: Command) -> Bool {
 }
 
 spec fn spells_bend(words: [Str], bend: Bend) -> Bool {
-  has_lift =
-    words.size == 5 and words[3].equals_no_case_ascii("lift") and spells_length(words[4], bend.lift)
-  (has_lift or (words.size == 3 and bend.lift == 0))
+  words.size >= 3
     and spells_angle(words[0], bend.angle)
     and spells_flange(words[1], words[2], bend.flange)
+    and match bend.from {
+      some(start) => words.size >= 5
+        and words[3].equals_no_case_ascii("from")
+        and spells_name(words[4], start)
+        and spells_lift(words[5..], bend.lift)
+      none => spells_lift(words[3..], bend.lift)
+    }
+}
+
+spec fn spells_lift(words: [Str], lift: Offset) -> Bool {
+  (words.size == 0 and lift == 0)
+    or (words.size == 2 and words[0].equals_no_case_ascii("lift") and spells_length(words[1], lift))
 }
 
 spec fn spells_flange(length: Str, side: Str, flange: Flange) -> Bool {
@@ -131,13 +141,19 @@ fn misuse(verb: Verb) -> Mistake { Mistake { message: "expected {verb.usage()}" 
 
 fn parse_bend(verb: Verb, words: [Str]) -> Bend {
   [angle, length, side, ..] = words else fail misuse(verb)
-  lift: Offset = match words[3..] {
+  from: BendNumber? = match words[3..] {
+    [word, name, ..] if word.equals_no_case_ascii("from") => parse_bend_name(name)
+    else => none
+  }
+
+  rest = if from is none { words[3..] } else { words[5..] }
+  lift: Offset = match rest {
     [] => 0
     [word, amount] if word.equals_no_case_ascii("lift") => units.parse_offset("lift", amount)
     else => fail misuse(verb)
   }
 
-  Bend { angle: units.parse_angle(angle), flange: parse_flange(length, side), lift }
+  Bend { angle: units.parse_angle(angle), flange: parse_flange(length, side), from, lift }
 }
 
 fn parse_flange(length: Str, side: Str) -> Flange {
@@ -168,5 +184,11 @@ pub fn bend_name(number: BendNumber) -> Text { "B{Int(number)}" }
 // The words that `bend` and `change` take for this bend.
 pub fn bend_arguments(bend: Bend) -> Text {
   lift = if bend.lift == 0 { "" } else { " lift {as_typed(bend.lift)}" }
-  "{as_typed(bend.angle)} {as_typed(bend.flange.length)} {bend.flange.side.name}{lift}"
+  "{as_typed(bend.angle)} {as_typed(bend.flange.length)} {side_words(bend)}{lift}"
+}
+
+// Such as `outside`, or `inside from B1`.
+pub fn side_words(bend: Bend) -> Text {
+  start = bend.from else return bend.flange.side.name
+  "{bend.flange.side.name} from {bend_name(start)}"
 }

@@ -3,7 +3,7 @@ import unicode
 import extra/tui
 import server/scenarios { CommandResult, HostProcess, becomes_true, run_command, start_command }
 import ./command { bend_arguments }
-import ./reach { Bend }
+import ./reach { Bend, BendNumber }
 import ./samples { shop_file }
 
 const small_shop = """
@@ -532,10 +532,20 @@ test "typing B1 in the order's menu picks B1, and not B10" with scenarios {
 
 // Names up to B21 have each other's digits, both at the start and in another order.
 test "names typed in the order's menus give that order, whatever the bends are" (
-  bends: [Bend; 21],
+  drawn: [Bend; 21],
   ranks: [u8; 21],
   is_lower_case: Bool,
 ) with scenarios {
+  // A bend can only start at one that has been typed already.
+  bends = List.filled_by(21, index => Bend {
+    ..drawn[index],
+    from: if index > 0 and drawn[index].from is some(start) {
+      BendNumber(Int(start).floor_mod(index) + 1)
+    } else {
+      none
+    },
+  })
+
   numbers = List.filled_by(21, index => index + 1).sorted_by(number => ranks[number - 1])
   names = numbers.map(number => "B{number}")
   in_shop(() => {

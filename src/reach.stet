@@ -1,13 +1,14 @@
 // Decides whether the machine can reach a setup. Every position that's printed comes from `plan`.
-import ./geometry { Flange, Tooling, curve, gauge_r, gauge_x }
+import ./geometry { Contact, Flange, Tooling, curve, gauge_r, gauge_x }
 import ./shop { Gauge }
 import ./units { Angle, Millimetres, Offset }
 
 // A bend keeps its number wherever it's moved in the order.
 pub type BendNumber = distinct Int
 
-// `lift` raises the finger from the middle of the sheet's edge, or lowers it if it's negative.
-pub data Bend { angle: Angle, flange: Flange, lift: Offset = 0 }
+// The flange starts at the bend `from`, or else at the sheet's edge. `lift` raises the finger, or
+// lowers it if it's negative.
+pub data Bend { angle: Angle, flange: Flange, from: BendNumber? = none, lift: Offset = 0 }
 
 // A part's bends, in the order that they're made.
 pub type Bends = Map<BendNumber, Bend>
@@ -28,10 +29,19 @@ pub type Plan = ready(Map<BendNumber, Position>) | refused(Map<BendNumber, Obsta
 // Where the finger would have to be, whether or not it can get there.
 pub fn position(tooling: Tooling, bend: Bend) -> Position {
   // The other claims take their positions from here, so this ties them to the geometry's.
-  claim result.x == gauge_x(tooling, bend.angle, bend.flange)
-  claim result.r == gauge_r(tooling, bend.lift)
+  claim if bend.from is none {
+    result.x == gauge_x(tooling, bend.angle, bend.flange, :edge)
+      and result.r == gauge_r(tooling, bend.lift, :edge)
+  } else {
+    result.x == gauge_x(tooling, bend.angle, bend.flange, :standing_flange)
+      and result.r == gauge_r(tooling, bend.lift, :standing_flange)
+  }
 
-  Position { x: gauge_x(tooling, bend.angle, bend.flange), r: gauge_r(tooling, bend.lift) }
+  contact: Contact = if bend.from is none { :edge } else { :standing_flange }
+  Position {
+    x: gauge_x(tooling, bend.angle, bend.flange, contact),
+    r: gauge_r(tooling, bend.lift, contact),
+  }
 }
 
 // Returns the first reason why the bend can't be made at this position, if there is one. The tools'

@@ -1,6 +1,6 @@
 // The wording and layout of what the console prints. Each text ends with a newline.
 import unicode
-import ./command { Verb, bend_name }
+import ./command { Verb, bend_name, side_words }
 import ./geometry { Tooling }
 import ./reach { Bend, BendNumber, Bends, Obstacle, Position, position }
 import ./setup { Setup }
@@ -75,7 +75,7 @@ fn bend_rows(bends: Bends, positions: read Map<BendNumber, Position>?) -> List<R
       bend_name(number),
       as_typed(bend.angle),
       as_typed(bend.flange.length),
-      bend.flange.side.name,
+      side_words(bend),
       as_typed(bend.lift),
     ]
 
@@ -110,17 +110,27 @@ fn explain(gauge: Gauge, tooling: Tooling, obstacle: Obstacle) -> Text {
   }
 }
 
+const usage_width = 45
+
 pub fn help() -> Text {
-  var commands = List<List<Text>>()
-  for verb in Verb.all { commands.push([verb.usage(), verb.purpose]) }
+  var commands = ""
+  for verb in Verb.all {
+    // A long usage has a line to itself, so that the list fits in 80 columns.
+    usage = verb.usage()
+    lead = if usage.size > usage_width { "{usage}\n{" ".repeat(usage_width)}" } else { usage }
+    commands.add("{lead.pad_end(usage_width)}  {verb.purpose}\n")
+  }
 
   notes = """
     ANGLE is in degrees between the legs, where 180 would be flat.
     BEND is a name such as B1. A lift raises the finger, or lowers it if negative.
-    A flange runs from the edge or face that touches the finger to the bend.
+    A flange runs from the sheet's edge to the bend. With from B1, it runs from B1,
+    whose outer face stands up against the finger. Then outside is between the outer
+    faces, and inside between the inner ones. B1 has to be made first, and be no
+    more open than 90 degrees.
     At a terminal, Tab completes names, and punch, die or order alone opens a menu.
     """
-  "{unicode.format_table(commands, [])}\n{notes}\n"
+  "{commands}\n{notes}\n"
 }
 
 pub fn tools(shop: Shop) -> Text {
@@ -231,7 +241,10 @@ spec fn starts_with_bend(row: Row, step: Int, number: BendNumber, bend: Bend) ->
     and row[1] == "B{Int(number)}"
     and row[2] == as_typed(bend.angle)
     and row[3] == as_typed(bend.flange.length)
-    and row[4] == bend.flange.side.name
+    and match bend.from {
+      some(start) => row[4] == "{bend.flange.side.name} from B{Int(start)}"
+      none => row[4] == bend.flange.side.name
+    }
     and row[5] == as_typed(bend.lift)
 }
 

@@ -1,6 +1,6 @@
 // What the tests of several modules share.
 import ./geometry { Flange, Tooling }
-import ./reach { Bend }
+import ./reach { Bend, BendNumber }
 import ./shop { Shop }
 import ./units { Angle, Length, Offset }
 
@@ -19,6 +19,11 @@ pub fn sample_tooling(thickness: Length = 2, punch: Str = "P88-R0.8", die: Str =
   }
 }
 
-pub fn bend_of(outside: Length, angle: Angle = 90, lift: Offset = 0) -> Bend {
-  Bend { angle, flange: Flange { length: outside, side: :outside }, lift }
+pub fn bend_of(
+  outside: Length,
+  angle: Angle = 90,
+  lift: Offset = 0,
+  from: BendNumber? = none,
+) -> Bend {
+  Bend { angle, flange: Flange { length: outside, side: :outside }, from, lift }
 }

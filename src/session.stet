@@ -2,7 +2,9 @@
 import ./command { Command, Mistake, bend_name }
 import ./reach { Bend, BendNumber, Obstacle, Plan, can_reach, is_first_reason }
 import ./report
-import ./setup { BadOrder, NoSuchBend, Setup, is_removed, is_replaced, names_each_once }
+import ./setup {
+  BadOrder, NoSuchBend, Setup, StartsAtItself, is_removed, is_replaced, names_each_once,
+}
 import ./shop { Shop }
 
 pub type Session {
@@ -45,14 +47,16 @@ pub fn Session.answer(edit self, line: Str) -> Text {
   }
 }
 
-// Whether the tool or the bends that a command names are there.
+// Whether the tool or the bends that a command names are there, and no bend would start at itself.
 spec fn is_possible(session: Session, typed: Command) -> Bool {
   match typed {
     :punch(name) => session.shop.punch(name) is not none
     :die(name) => session.shop.die(name) is not none
-    :flange(number, _) | :change(number, _) | :remove(number) => session.setup.bends.has(number)
+    :bend(bend) => setup.has_start(session.setup.bends, bend)
+    :change(number, bend) => setup.can_change(session.setup.bends, number, bend)
+    :flange(number, _) | :remove(number) => session.setup.bends.has(number)
     :order(order) => names_each_once(order, session.setup.bends)
-    :thickness(_) | :bend(_) | :show | :tools | :new | :help | :quit => true
+    :thickness(_) | :show | :tools | :new | :help | :quit => true
   }
 }
 
@@ -129,7 +133,9 @@ fn Session.run(edit self, typed: Command) -> Text {
     :die(name) => @setup.die = @shop.die(name) else fail no_such_tool("die", name)
     :bend(bend) => @setup.add(bend)
     :flange(number, flange) => @setup.set_flange(number, flange)
-    :change(number, bend) => @setup.change(number, bend)
+    :change(number, bend) => @setup.change(number, bend) catch StartsAtItself(_) {
+      fail Mistake { message: "{bend_name(number)} can't start at itself" }
+    }
     :remove(number) => @setup.remove(number)
     :order(order) => @setup.reorder(order) catch BadOrder(_) {
       fail Mistake { message: "an order has to name every bend once" }
@@ -203,6 +209,7 @@ pub fn flange_line_moves_one_x(
   prove session.setup.bends.get(watched) is some(now)
     and was.setup.bends.get(watched) is some(then)
     and now.angle == then.angle
+    and now.from == then.from
     and now.lift == then.lift
     and (now == then or command.spells_name(name, watched))
   after = session.setup.position(watched) else return proof_only(false)

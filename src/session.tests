@@ -87,6 +87,40 @@ test "an unknown tool or bend is a mistake" {
   expect session.answer("remove B1") fails Mistake { message: "there's no bend B1" }
 }
 
+test "a bend can't start at itself, or at one that isn't there" {
+  (line, message) = each(
+    ("bend 90 100 outside from B3", "there's no bend B3"),
+    ("bend 90 100 outside from B2", "there's no bend B2"),
+    ("change B1 90 30 outside from B2", "there's no bend B2"),
+    ("change B2 90 30 outside from B2", "there's no bend B2"),
+    ("change B1 90 30 outside from B1", "B1 can't start at itself"),
+  )
+  lines: [Str] = ["bend 90 30 outside", "bend 90 30 outside", "remove B2"]
+  var session = session_after(lines)
+  expect session.answer(line) fails Mistake { message }
+  expect session == session_after(lines)
+}
+
+test "flange keeps a bend's from, and change drops it" {
+  web: [Str] = ["bend 90 30 outside", "bend 90 100 outside from B1 lift 1"]
+  var session = session_after(web)
+  expect session.answer("flange B2 96 inside")
+    .ends_with(" inside from B1          1   98003  105560\n")
+  expect session.answer("change B2 90 96 inside").ends_with(" inside           0   96003  101000\n")
+}
+
+test "a table shows from while the setup is unfinished" {
+  var session = Session.new(sample_shop())
+  _ = session.answer("bend 90 30 outside")
+  expect session.answer("bend 90 96 inside from B1") == """
+    step  bend  angle  flange (mm)  side            lift (mm)
+       1  B1       90           30  outside                 0
+       2  B2       90           96  inside from B1          0
+    Still needed: thickness, punch, die.
+
+    """
+}
+
 test "a new part starts from nothing" {
   expect session_after(["bend 90 50 outside", "new"]) == Session.new(sample_shop())
 }
@@ -95,6 +129,7 @@ test "help lists every command, and fits in 80 columns" {
   var session = session_after([])
   help = session.answer("help")
   expect command.Verb.all.all(verb => help.contains(verb.usage()))
+  expect help.contains("With from B1")
   expect help.lines().all(line => line.size <= 80)
 }
 

@@ -17,6 +17,8 @@ pub type Setup {
 
 pub data NoSuchBend { number: BendNumber }
 
+pub data StartsAtItself {}
+
 // An order that leaves out a bend, or has one twice.
 pub data BadOrder {}
 
@@ -44,21 +46,33 @@ pub fn Setup.is_same_as(self, other: Setup) -> Bool {
 }
 
 pub fn Setup.add(edit self, bend: Bend) {
-  claim @bends.values() == (old @bends).values() + [bend]
-  claim @bends.keys() == (old @bends).keys() + [old @next_number]
-  claim @next_number == old @next_number + 1
+  claim succeeds == has_start(old @bends, bend)
+  claim if succeeds {
+    @bends.values() == (old @bends).values() + [bend]
+      and @bends.keys() == (old @bends).keys() + [old @next_number]
+      and @next_number == old @next_number + 1
+  }
 
+  claim if fails { identical(self, old self) }
+
+  @check_start(bend)
   @bends[@next_number] = bend
   @next_number += 1
 }
 
 pub fn Setup.change(edit self, number: BendNumber, bend: Bend) {
-  claim succeeds == (old @bends).has(number)
+  claim succeeds == can_change(old @bends, number, bend)
   claim if succeeds { is_replaced(old @bends, @bends, number, bend) }
   claim if fails { identical(self, old self) }
 
-  edit stored = @bends.get(number) else fail NoSuchBend { number }
-  stored = bend
+  if not @bends.has(number) { fail NoSuchBend { number } }
+  if bend.from == number { fail StartsAtItself {} }
+  @check_start(bend)
+  @bends[number] = bend
+}
+
+fn Setup.check_start(self, bend: Bend) {
+  if bend.from is some(start) and not @bends.has(start) { fail NoSuchBend { number: start } }
 }
 
 pub fn Setup.set_flange(edit self, number: BendNumber, flange: Flange) {
@@ -99,6 +113,16 @@ pub fn Setup.reorder(edit self, order: [BendNumber]) {
 
   if not @bends.all((number, _) => reordered.has(number)) { fail BadOrder {} }
   @bends = reordered
+}
+
+// The bend starts at the sheet's edge, or at one of these.
+pub spec fn has_start(bends: Bends, bend: Bend) -> Bool {
+  start = bend.from else return true
+  bends.has(start)
+}
+
+pub spec fn can_change(bends: Bends, number: BendNumber, bend: Bend) -> Bool {
+  bends.has(number) and has_start(bends, bend) and bend.from != number
 }
 
 // The bend has this number and keeps its step, and all the others are as they were.
