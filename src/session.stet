@@ -3,7 +3,7 @@ import ./command { Command, Mistake, bend_name }
 import ./reach { Bend, BendNumber, Obstacle, Plan, can_reach, is_first_reason }
 import ./report
 import ./setup {
-  BadOrder, NoSuchBend, Setup, StartsAtItself, is_removed, is_replaced, names_each_once,
+  BadOrder, NoSuchBend, Setup, StartsAtItself, StillUsed, is_removed, is_replaced, names_each_once,
 }
 import ./shop { Shop }
 
@@ -47,14 +47,16 @@ pub fn Session.answer(edit self, line: Str) -> Text {
   }
 }
 
-// Whether the tool or the bends that a command names are there, and no bend would start at itself.
+// Whether the tool or the bends that a command names are there, and no bend would be left starting
+// at itself or at one that's gone.
 spec fn is_possible(session: Session, typed: Command) -> Bool {
   match typed {
     :punch(name) => session.shop.punch(name) is not none
     :die(name) => session.shop.die(name) is not none
     :bend(bend) => setup.has_start(session.setup.bends, bend)
     :change(number, bend) => setup.can_change(session.setup.bends, number, bend)
-    :flange(number, _) | :remove(number) => session.setup.bends.has(number)
+    :flange(number, _) => session.setup.bends.has(number)
+    :remove(number) => setup.can_remove(session.setup.bends, number)
     :order(order) => names_each_once(order, session.setup.bends)
     :thickness(_) | :show | :tools | :new | :help | :quit => true
   }
@@ -136,7 +138,9 @@ fn Session.run(edit self, typed: Command) -> Text {
     :change(number, bend) => @setup.change(number, bend) catch StartsAtItself(_) {
       fail Mistake { message: "{bend_name(number)} can't start at itself" }
     }
-    :remove(number) => @setup.remove(number)
+    :remove(number) => @setup.remove(number) catch StillUsed(used) {
+      fail still_used(number, used.by)
+    }
     :order(order) => @setup.reorder(order) catch BadOrder(_) {
       fail Mistake { message: "an order has to name every bend once" }
     }
@@ -155,6 +159,12 @@ fn Session.run(edit self, typed: Command) -> Text {
 
 fn no_such_tool(kind: Str, name: Str) -> Mistake {
   Mistake { message: "the shop has no {kind} named \"{name}\". Type tools for the list" }
+}
+
+fn still_used(number: BendNumber, users: [BendNumber]) -> Mistake {
+  names = users.map(user => bend_name(user)).join(", ")
+  verb = if users.size == 1 { "starts" } else { "start" }
+  Mistake { message: "{bend_name(number)} can't be removed while {names} {verb} at it" }
 }
 
 // Returns none until the setup has its tooling and a bend.

@@ -109,6 +109,25 @@ test "flange keeps a bend's from, and change drops it" {
   expect session.answer("change B2 90 96 inside").ends_with(" inside           0   96003  101000\n")
 }
 
+test "a bend can't be removed while others start at it, and each of them is named" {
+  var session = session_after([
+    "bend 90 30 outside",
+    "bend 90 40 outside from B1",
+    "bend 90 50 outside from B2",
+    "bend 90 60 outside from B1",
+  ])
+  expect session.answer("remove B1") fails Mistake {
+    message: "B1 can't be removed while B2, B4 start at it",
+  }
+
+  expect session.answer("remove B2") fails Mistake {
+    message: "B2 can't be removed while B3 starts at it",
+  }
+
+  for line in ["remove B4", "change B2 90 40 outside", "remove B1"] { _ = session.answer(line) }
+  expect session.setup.bends.keys() == [BendNumber(2), BendNumber(3)]
+}
+
 test "a table shows from while the setup is unfinished" {
   var session = Session.new(sample_shop())
   _ = session.answer("bend 90 30 outside")

@@ -15,9 +15,15 @@ pub type Setup {
   // A number is never given out twice, so a new bend can't replace an old one.
   claim every number, _ in @bends { number < @next_number }
 
+  // No bend is left starting at itself, or at one that isn't there.
+  claim every number, bend in @bends { has_start(@bends, bend) and bend.from != number }
+
 pub data NoSuchBend { number: BendNumber }
 
 pub data StartsAtItself {}
+
+// A bend can't be removed while these start at it.
+pub data StillUsed { by: List<BendNumber> }
 
 // An order that leaves out a bend, or has one twice.
 pub data BadOrder {}
@@ -88,12 +94,18 @@ pub fn Setup.set_flange(edit self, number: BendNumber, flange: Flange) {
 }
 
 pub fn Setup.remove(edit self, number: BendNumber) {
-  claim succeeds == (old @bends).has(number)
+  claim succeeds == can_remove(old @bends, number)
   claim if succeeds { is_removed(old @bends, @bends, number) }
   claim if fails { identical(self, old self) }
 
   if not @bends.has(number) { fail NoSuchBend { number } }
+  users = @starting_at(number)
+  if not users.is_empty() { fail StillUsed { by: users } }
   @bends.retain((other, _) => other != number)
+}
+
+fn Setup.starting_at(self, start: BendNumber) -> List<BendNumber> {
+  @bends.filter_map((number, bend) => if bend.from == start { number } else { none })
 }
 
 pub fn Setup.reorder(edit self, order: [BendNumber]) {
@@ -123,6 +135,10 @@ pub spec fn has_start(bends: Bends, bend: Bend) -> Bool {
 
 pub spec fn can_change(bends: Bends, number: BendNumber, bend: Bend) -> Bool {
   bends.has(number) and has_start(bends, bend) and bend.from != number
+}
+
+pub spec fn can_remove(bends: Bends, number: BendNumber) -> Bool {
+  bends.has(number) and every _, bend in bends { bend.from != number }
 }
 
 // The bend has this number and keeps its step, and all the others are as they were.
