@@ -1,5 +1,5 @@
 // Decides whether the machine can reach a setup. Every position that's printed comes from `plan`.
-import ./geometry { Contact, Flange, Tooling, curve, gauge_r, gauge_x }
+import ./geometry { Contact, Flange, Tooling, curve, gauge_r, gauge_x, outer_radius }
 import ./shop { Gauge }
 import ./units { Angle, Millimetres, Offset }
 
@@ -16,6 +16,8 @@ pub type Bends = Map<BendNumber, Bend>
 pub data Position { x: Millimetres, r: Millimetres }
 
 pub type Obstacle =
+  | start_not_made(start: BendNumber)
+  | start_too_open(start: BendNumber)
   | sharper_than_punch
   | sharper_than_die
   | wider_than_die(width: Millimetres)
@@ -44,17 +46,32 @@ pub fn position(tooling: Tooling, bend: Bend) -> Position {
   }
 }
 
+// Returns why the finger would have no standing flange to touch, if the bend needs one.
+fn start_obstacle(bends: Bends, number: BendNumber, bend: Bend) -> Obstacle? {
+  start = try bend.from
+  is_made = bends.position(start) is some(earlier)
+    and bends.position(number) is some(step)
+    and earlier < step
+  if not is_made { return :start_not_made(start) }
+
+  // On a more open bend, the corner that the drawing measures from is in thin air.
+  if bends[start].angle > 90 { return :start_too_open(start) }
+  none
+}
+
 // Returns the first reason why the bend can't be made at this position, if there is one. The tools'
 // limits come before the gauge's.
-fn obstacle(gauge: Gauge, tooling: Tooling, angle: Angle, at: Position) -> Obstacle? {
-  if angle < tooling.punch.angle { return :sharper_than_punch }
-  if angle < tooling.die.angle { return :sharper_than_die }
+fn obstacle(gauge: Gauge, tooling: Tooling, bend: Bend, at: Position) -> Obstacle? {
+  if bend.angle < tooling.punch.angle { return :sharper_than_punch }
+  if bend.angle < tooling.die.angle { return :sharper_than_die }
 
-  bend = curve(tooling, angle)
-  if bend.width > tooling.die.opening { return :wider_than_die(bend.width) }
+  shape = curve(tooling, bend.angle)
+  if shape.width > tooling.die.opening { return :wider_than_die(shape.width) }
 
   // The flange has to pass the die's rear shoulder, and still reach it once it's been drawn in.
-  shortest = max(tooling.die.opening.div(2, :down) + 0.001, bend.half_allowance + bend.leg_in_die)
+  // An earlier bend's curve can't rest there, so it doesn't count.
+  flat = max(tooling.die.opening.div(2, :down) + 0.001, shape.half_allowance + shape.leg_in_die)
+  shortest = if bend.from is none { flat } else { flat + outer_radius(tooling) }
   if at.x < shortest { return :flange_too_short(at.x, shortest) }
   if at.r < tooling.die.height { return :below_shoulder(at.r) }
 
@@ -64,36 +81,58 @@ fn obstacle(gauge: Gauge, tooling: Tooling, angle: Angle, at: Position) -> Obsta
 }
 
 // The same rules for the claims, with nothing shared but the geometry.
-pub spec fn can_reach(gauge: Gauge, tooling: Tooling, bend: Bend) -> Bool {
+pub spec fn can_reach(gauge: Gauge, tooling: Tooling, bends: Bends, number: BendNumber) -> Bool {
+  bend = bends.get(number) else return false
   at = position(tooling, bend)
-  gauge.x.low <= at.x <= gauge.x.high
+  has_face_to_touch(bends, number, bend)
+    and gauge.x.low <= at.x <= gauge.x.high
     and gauge.r.low <= at.r <= gauge.r.high
     and at.r >= tooling.die.height
     and bend.angle >= max(tooling.punch.angle, tooling.die.angle)
     and curve(tooling, bend.angle).width <= tooling.die.opening
-    and is_long_enough(tooling, bend.angle, at.x)
+    and is_long_enough(tooling, bend, at.x)
+}
+
+spec fn has_face_to_touch(bends: Bends, number: BendNumber, bend: Bend) -> Bool {
+  start = bend.from else return true
+  comes_before(bends, start, number) and bends[start].angle <= 90
+}
+
+spec fn comes_before(bends: Bends, first: BendNumber, second: BendNumber) -> Bool {
+  bends.position(second) is some(step) and bends.keys()[..step].has(first)
 }
 
 // Whether this is the reason to give for the bend. It has to be true, with the right numbers in it,
 // and no reason that NOTES.md puts ahead of it may be true as well.
-pub spec fn is_first_reason(gauge: Gauge, tooling: Tooling, bend: Bend, reason: Obstacle) -> Bool {
+pub spec fn is_first_reason(
+  gauge: Gauge,
+  tooling: Tooling,
+  bends: Bends,
+  number: BendNumber,
+  reason: Obstacle,
+) -> Bool {
+  bend = bends.get(number) else return false
   (at, shape, die) = (position(tooling, bend), curve(tooling, bend.angle), tooling.die)
-  suits_punch = bend.angle >= tooling.punch.angle
+  has_face = has_face_to_touch(bends, number, bend)
+  suits_punch = has_face and bend.angle >= tooling.punch.angle
   suits_both = suits_punch and bend.angle >= die.angle
   fits_die = suits_both and shape.width <= die.opening
-  lies_on_die = fits_die and is_long_enough(tooling, bend.angle, at.x)
+  lies_on_die = fits_die and is_long_enough(tooling, bend, at.x)
   tools_allow = lies_on_die and at.r >= die.height
   x_in_travel = gauge.x.low <= at.x <= gauge.x.high
 
   match reason {
-    :sharper_than_punch => not suits_punch
+    :start_not_made(start) => bend.from == start and not comes_before(bends, start, number)
+    :start_too_open(start) =>
+      bend.from == start and comes_before(bends, start, number) and not has_face
+    :sharper_than_punch => has_face and not suits_punch
     :sharper_than_die => suits_punch and not suits_both
     :wider_than_die(width) => suits_both and not fits_die and width == shape.width
     :flange_too_short(x, shortest) => fits_die
       and not lies_on_die
       and x == at.x
-      and is_long_enough(tooling, bend.angle, shortest)
-      and not is_long_enough(tooling, bend.angle, shortest - 0.001)
+      and is_long_enough(tooling, bend, shortest)
+      and not is_long_enough(tooling, bend, shortest - 0.001)
     :below_shoulder(r) => lies_on_die and not tools_allow and r == at.r
     :x_outside_travel(x) => tools_allow and not x_in_travel and x == at.x
     :r_outside_travel(r) =>
@@ -101,9 +140,10 @@ pub spec fn is_first_reason(gauge: Gauge, tooling: Tooling, bend: Bend, reason: 
   }
 }
 
-spec fn is_long_enough(tooling: Tooling, angle: Angle, x: Millimetres) -> Bool {
-  shape = curve(tooling, angle)
-  x * 2 > tooling.die.opening and x - shape.half_allowance >= shape.leg_in_die
+spec fn is_long_enough(tooling: Tooling, bend: Bend, x: Millimetres) -> Bool {
+  shape = curve(tooling, bend.angle)
+  flat = if bend.from is none { x } else { x - outer_radius(tooling) }
+  flat * 2 > tooling.die.opening and flat - shape.half_allowance >= shape.leg_in_die
 }
 
 pub fn plan(gauge: Gauge, tooling: Tooling, bends: Bends) -> Plan {
@@ -116,10 +156,19 @@ pub fn plan(gauge: Gauge, tooling: Tooling, bends: Bends) -> Plan {
     }
   }
 
+  // Nobody is sent to gauge from a flange that they haven't bent yet.
+  claim if result is :ready(_) {
+    every step, bend in bends.values() {
+      if bend.from is some(start) {
+        any earlier in 0..step { bends.key_at(earlier) == start }
+      }
+    }
+  }
+
   // Each bend has its own position, which no other bend has a say in.
   claim if result is :ready(positions) {
     every number, bend in bends {
-      can_reach(gauge, tooling, bend) and positions.get(number) == position(tooling, bend)
+      can_reach(gauge, tooling, bends, number) and positions.get(number) == position(tooling, bend)
     }
   }
 
@@ -127,18 +176,20 @@ pub fn plan(gauge: Gauge, tooling: Tooling, bends: Bends) -> Plan {
   claim if result is :refused(obstacles) {
     not obstacles.is_empty()
       and (every number, _ in obstacles { bends.has(number) })
-      and every number, bend in bends { obstacles.has(number) != can_reach(gauge, tooling, bend) }
+      and every number, _ in bends {
+        obstacles.has(number) != can_reach(gauge, tooling, bends, number)
+      }
   }
 
   // Each of those bends gets the right reason.
   claim if result is :refused(obstacles) {
-    every number, reason in obstacles { is_first_reason(gauge, tooling, bends[number], reason) }
+    every number, reason in obstacles { is_first_reason(gauge, tooling, bends, number, reason) }
   }
 
   // The refusal starts with the one that would be made first.
   claim if result is :refused(obstacles) {
     bends.position(obstacles.key_at(0)) is some(first)
-      and every step in 0..first { can_reach(gauge, tooling, bends.value_at(step)) }
+      and every step in 0..first { can_reach(gauge, tooling, bends, bends.key_at(step)) }
   }
 
   var positions = Map<BendNumber, Position>(), obstacles = Map<BendNumber, Obstacle>()
@@ -147,17 +198,17 @@ pub fn plan(gauge: Gauge, tooling: Tooling, bends: Bends) -> Plan {
       if _rest.has(done) {
         not obstacles.has(done)
       } else {
-        obstacles.has(done) != can_reach(gauge, tooling, each_bend)
+        obstacles.has(done) != can_reach(gauge, tooling, bends, done)
           and (obstacles.has(done) or positions.get(done) == position(tooling, each_bend))
       }
     }
 
     invariant obstacles.is_empty()
       or (bends.position(obstacles.key_at(0)) is some(first)
-        and every step in 0..first { can_reach(gauge, tooling, bends.value_at(step)) })
+        and every step in 0..first { can_reach(gauge, tooling, bends, bends.key_at(step)) })
 
     at = position(tooling, bend)
-    match obstacle(gauge, tooling, bend.angle, at) {
+    match start_obstacle(bends, number, bend) else obstacle(gauge, tooling, bend, at) {
       some(reason) => obstacles[number] = reason
       none => positions[number] = at
     }

@@ -113,6 +113,45 @@ test "a refusal names each bend at fault, and no other" {
   expect obstacles.keys() == [BendNumber(1), BendNumber(3)]
 }
 
+// Returns each refused bend's number and reason.
+fn refusals(bends: [Bend]) -> List<(Int, Obstacle)> {
+  :refused(obstacles) = plan(sample_shop().gauge, sample_tooling(), numbered(bends)) else return []
+  obstacles.map((number, reason) => (Int(number), reason))
+}
+
+test "a bend can start at a square or a sharp one, and at none that's more open" {
+  web = bend_of(100, from: 1)
+  expect refusals([bend_of(30, angle: each(88, 90)), web]) == []
+  expect refusals([bend_of(30, angle: each(90.01, 179.99)), web]) == [(2, :start_too_open(1))]
+}
+
+test "a start that isn't made yet comes before one that's too open, and both before the rest" {
+  (open, hopeless) = (bend_of(30, angle: 135), bend_of(1, angle: 45, lift: -50))
+  expect refusals([Bend { ..hopeless, from: 2 }, open]) == [(1, :start_not_made(2))]
+  expect refusals([open, Bend { ..hopeless, from: 1 }]) == [(2, :start_too_open(1))]
+}
+
+test "a bend isn't refused just because the one that it starts at is" {
+  expect refusals([bend_of(30, angle: 45), bend_of(100, from: 1)]) == [(1, :sharper_than_punch)]
+  expect refusals([bend_of(30, from: 2), bend_of(100, from: 1)]) == [(1, :start_not_made(2))]
+}
+
+test "an earlier bend's curve can't rest on the shoulder" {
+  // The outer radius is 4.56 mm, and from an edge these two angles need 9.317 and 8.001 mm.
+  lip = bend_of(30)
+  expect refusals([lip, bend_of(15.873, from: 1)]) == [(2, :flange_too_short(13.876, 13.877))]
+  expect refusals([lip, bend_of(15.874, from: 1)]) == []
+  expect refusals([lip, bend_of(12.674, angle: 170, from: 1)])
+    == [(2, :flange_too_short(12.56, 12.561))]
+  expect refusals([lip, bend_of(12.675, angle: 170, from: 1)]) == []
+}
+
+test "against a standing flange too, R may be level with the shoulder, and no lower" {
+  expect refusals([bend_of(30), bend_of(100, lift: -4.56, from: 1)]) == []
+  expect refusals([bend_of(30), bend_of(100, lift: -4.561, from: 1)])
+    == [(2, :below_shoulder(99.999))]
+}
+
 type PartSize = Length where it <= 200
 
 // Draws the finished part in the die, and returns how far the tip of its outer face is from the

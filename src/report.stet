@@ -97,6 +97,8 @@ fn lay_out(rows: [Row]) -> Text {
 fn explain(gauge: Gauge, tooling: Tooling, obstacle: Obstacle) -> Text {
   (punch, die) = (tooling.punch, tooling.die)
   match obstacle {
+    :start_not_made(start) => "starts at {bend_name(start)}, which isn't made yet"
+    :start_too_open(start) => "starts at {bend_name(start)}, which is more open than 90 degrees"
     :sharper_than_punch => "is sharper than the punch's {as_typed(punch.angle)} degrees"
     :sharper_than_die => "is sharper than the die's {as_typed(die.angle)} degrees"
     :wider_than_die(width) =>

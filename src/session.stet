@@ -111,16 +111,16 @@ spec fn is_report(text: Str, session: Session) -> Bool {
   (gauge, bends) = (session.shop.gauge, session.setup.bends)
   tooling = session.setup.tooling() else return report.shows_incomplete(text, session.setup)
   if bends.is_empty() { return report.shows_incomplete(text, session.setup) }
-  if every _, bend in bends { can_reach(gauge, tooling, bend) } {
+  if every number, _ in bends { can_reach(gauge, tooling, bends, number) } {
     return report.shows_positions(text, tooling, bends)
   }
 
   any named: Map<BendNumber, Obstacle> {
     report.shows_refusal(text, gauge, tooling, bends, named)
-      and (every number, reason in named {
-        bends.get(number) is some(bend) and is_first_reason(gauge, tooling, bend, reason)
-      })
-      and every number, bend in bends { named.has(number) != can_reach(gauge, tooling, bend) }
+      and (every number, reason in named { is_first_reason(gauge, tooling, bends, number, reason) })
+      and every number, _ in bends {
+        named.has(number) != can_reach(gauge, tooling, bends, number)
+      }
   }
 }
 
@@ -177,10 +177,14 @@ fn Session.plan(self) -> Plan? {
 pub fn Session.first_refused(self) -> BendNumber? {
   claim match (@setup.tooling(), result) {
     (none, _) => result is none
-    (some(tooling), none) => every _, bend in @setup.bends { can_reach(@shop.gauge, tooling, bend) }
+    (some(tooling), none) => every number, _ in @setup.bends {
+      can_reach(@shop.gauge, tooling, @setup.bends, number)
+    }
     (some(tooling), some(number)) => @setup.bends.position(number) is some(first)
-      and not can_reach(@shop.gauge, tooling, @setup.bends[number])
-      and every step in 0..first { can_reach(@shop.gauge, tooling, @setup.bends.value_at(step)) }
+      and not can_reach(@shop.gauge, tooling, @setup.bends, number)
+      and every step in 0..first {
+        can_reach(@shop.gauge, tooling, @setup.bends, @setup.bends.key_at(step))
+      }
   }
 
   :refused(obstacles) = try @plan() else return none

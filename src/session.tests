@@ -63,6 +63,10 @@ test "a refused setup has no positions until every bend is mended" {
 }
 
 test "each of the other refusals gives its reason" {
+  expect last_line(["bend 90 30 outside", "bend 90 100 outside from B1", "order B2 B1"])
+    == "Refused: B2 starts at B1, which isn't made yet."
+  expect last_line(["bend 135 30 outside", "bend 90 100 outside from B1"])
+    == "Refused: B2 starts at B1, which is more open than 90 degrees."
   expect last_line(["bend 45 50 outside"]) == "Refused: B1 is sharper than the punch's 88 degrees."
   expect last_line(["bend 85 50 outside", "punch Acute30"])
     == "Refused: B1 is sharper than the die's 88 degrees."
