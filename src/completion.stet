@@ -30,7 +30,21 @@ fn next_words(session: Session, earlier: [Str]) -> List<Text> {
     (:flange | :change | :remove, 1) => bends
     (:order, _) => bends.filter(name => not earlier.any(word => word.equals_no_case_ascii(name)))
     (:bend | :flange, 3) | (:change, 4) => Side.all.map(side => Text(side.name))
-    (:bend, 4) | (:change, 5) => ["lift"]
+    (:bend, 4..) => words_after_side(earlier[4..], bends)
+    (:change, 5..) => words_after_side(
+      earlier[5..],
+      bends.filter(name => not name.equals_no_case_ascii(earlier[1])),
+    )
+    else => []
+  }
+}
+
+// `typed` is what follows the side so far, and `starts` are the bends that `from` may name.
+fn words_after_side(typed: [Str], starts: [Text]) -> List<Text> {
+  match typed {
+    [] => ["from", "lift"]
+    [word] if word.equals_no_case_ascii("from") => starts
+    [word, _] if word.equals_no_case_ascii("from") => ["lift"]
     else => []
   }
 }

@@ -15,7 +15,18 @@ expect offered("flange ") == "B1 B2 B3"
 expect offered("order b2 ") == "B1 B3"
 expect offered("bend 90 50 ") == "outside inside"
 expect offered("change B1 90 50 i") == "inside"
-expect offered("bend 90 50 inside ") == "lift"
+expect offered("bend 90 50 inside ") == "from lift"
+expect offered("bend 90 50 inside l") == "lift"
+expect offered("bend 90 50 inside from ") == "B1 B2 B3"
+expect offered("bend 90 50 inside from B1 ") == "lift"
+
+expect offered("bend 90 50 inside {each("lift", "lift 2", "from B1 lift", "from B1 lift 2")} ")
+  == ""
+
+expect offered("change B2 90 50 inside f") == "from"
+expect offered("change b2 90 50 inside FROM b") == "B1 B3"
+expect offered("change B2 90 50 inside from B1 ") == "lift"
+expect offered("flange B2 50 inside ") == ""
 
 test "only the last word is replaced" (before: Text) {
   start = complete(Session.new(sample_shop()), before).start

@@ -618,3 +618,31 @@ test "declining the edit leaves the setup refused" with scenarios {
     expect console.wait_for_exit(1s) == 1
   })
 }
+
+test "Tab completes from, the bend after it, and then lift" with scenarios {
+  in_shop(() => {
+    console = open_console("{tooling_lines}bend 90 30 outside\n")
+    press(console, "bend 90 96 inside f\t", "backgauge> bend 90 96 inside from")
+    press(console, " \t", "from B1")
+    press(console, " \t", "from B1 lift")
+    press(console, " 1\r", "98003  105560\nbackgauge>")
+  })
+}
+
+test "the order's menu shows from, and the offer to edit keeps it" with scenarios {
+  in_shop(() => {
+    console = open_console("{tooling_lines}bend 90 30 outside\nbend 90 96 inside from B1 lift 1\n")
+    press(console, "order\r", "B2: 90 96 inside from B1 lift 1")
+    press(console, "b2\r", "Refused: B2 starts at B1, which isn't made yet.\nEdit B2 now? [Y/n]")
+    press(console, "\r", "backgauge> change B2 90 96 inside from B1 lift 1")
+  })
+}
+
+test "typing B1 in the order's menu picks B1, and not a bend that starts at it" with scenarios {
+  in_shop(() => {
+    console = open_console("bend 90 30 outside\nbend 90 40 outside from B1\norder B2 B1\n")
+    press(console, "order\r", "B1: 90 30 outside")
+    press(console, "B1\r", "Still needed: thickness, punch, die.\nbackgauge>")
+    expect screen(console).contains("Step 1 B1: 90 30 outside")
+  })
+}
