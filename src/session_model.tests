@@ -2,6 +2,7 @@
 // works in micrometres, from the standard's compensation value, and shares no code with the
 // program.
 import math { pi }
+import ./command
 import ./samples { sample_shop }
 import ./session { Session }
 
@@ -36,6 +37,7 @@ table ModelAngle | degrees: Int {
 // The flanges and lifts lie on both sides of each limit.
 table ModelFlange | typed: Str     | length: Int | is_inside: Bool {
   stub            | "5 inside"     | 5000        | true
+  narrow          | "14 outside"   | 14_000      | false
   usual           | "50 outside"   | 50_000      | false
   matching        | "48 inside"    | 48_000      | true
   longest         | "599.9 inside" | 599_900     | true
@@ -52,22 +54,27 @@ table ModelLift | millimetres: Int {
 
 type Shape { angle: ModelAngle, flange: ModelFlange, lift: ModelLift }
 
-fn Shape.typed(self) -> Text {
-  lift = if @lift is :level { "" } else { " lift {@lift.millimetres}" }
-  "{@angle.degrees} {@flange.typed}{lift}"
+type ModelBend { name: Text, shape: Shape, start: Text? }
+
+fn ModelBend.from_words(self) -> Text {
+  if @start is some(name) { " from {name}" } else { "" }
+}
+
+fn ModelBend.typed(self) -> Text {
+  Shape { angle, flange, lift } = @shape
+  lift_words = if lift is :level { "" } else { " lift {lift.millimetres}" }
+  "{angle.degrees} {flange.typed}{@from_words()}{lift_words}"
 }
 
 type Edit =
-  | add(Shape)
-  | change(pick: u8, Shape)
+  | add(Shape, start: u8?)
+  | change(pick: u8, Shape, start: u8?)
   | set_flange(pick: u8, ModelFlange)
   | remove(pick: u8)
   | move_last(pick: u8)
   | set_sheet(ModelSheet)
   | set_punch(ModelPunch)
   | set_die(ModelDie)
-
-type ModelBend { name: Text, shape: Shape }
 
 type Model {
   sheet: ModelSheet = :usual,
@@ -77,13 +84,21 @@ type Model {
   added: Int = 0,
 }
 
+fn Model.name_for(self, pick: u8?) -> Text? {
+  if @bends.is_empty() { none } else { @bends[Int(try pick) % @bends.size].name }
+}
+
+// A line that the console has to reject.
+type ModelMistake { line: Text }
+
 // Makes the edit, and returns the line that an operator would type for it.
 fn Model.apply(edit self, step: Edit) -> Text {
   match step {
-    :add(shape) => {
+    :add(shape, start) => {
       @added += 1
-      @bends.push(ModelBend { name: "B{@added}", shape })
-      "bend {shape.typed()}"
+      bend = ModelBend { name: "B{@added}", shape, start: @name_for(start) }
+      @bends.push(bend)
+      "bend {bend.typed()}"
     }
     :set_sheet(sheet) => {
       @sheet = sheet
@@ -98,17 +113,26 @@ fn Model.apply(edit self, step: Edit) -> Text {
       "die {die.typed}"
     }
     _ if @bends.is_empty() => "show"
-    :change(pick, shape) => {
-      edit bend = @bends[Int(pick) % @bends.size]
-      bend.shape = shape
-      "change {bend.name} {shape.typed()}"
+    :change(pick, shape, start) => {
+      index = Int(pick) % @bends.size
+      bend = ModelBend { name: @bends[index].name, shape, start: @name_for(start) }
+      line = "change {bend.name} {bend.typed()}"
+      if bend.start == bend.name { fail ModelMistake { line } }
+      @bends[index] = bend
+      line
     }
     :set_flange(pick, flange) => {
       edit bend = @bends[Int(pick) % @bends.size]
       bend.shape.flange = flange
       "flange {bend.name} {flange.typed}"
     }
-    :remove(pick) => "remove {@bends.remove(Int(pick) % @bends.size).name}"
+    :remove(pick) => {
+      index = Int(pick) % @bends.size
+      line = "remove {@bends[index].name}"
+      if @bends.any(bend => bend.start == @bends[index].name) { fail ModelMistake { line } }
+      _ = @bends.remove(index)
+      line
+    }
     :move_last(pick) => {
       moved = @bends.remove(Int(pick) % @bends.size)
       @bends.push(moved)
@@ -121,7 +145,16 @@ fn nearest(micrometres: F64) -> Int { micrometres.round().to_int() else panic("i
 
 type Verdict = reached(x: Int, r: Int) | refused(reason: Text)
 
-fn Model.verdict(self, shape: Shape) -> Verdict {
+fn Model.verdict(self, index: Int) -> Verdict {
+  ModelBend { shape, start, .. } = @bends[index]
+  if start is some(name) {
+    earlier = @bends[..index].first_where(bend => bend.name == name)
+      else return :refused("starts at {name}, which isn't made yet")
+    if earlier.shape.angle.degrees > 90 {
+      return :refused("starts at {name}, which is more open than 90 degrees")
+    }
+  }
+
   (sheet, degrees) = (F64(@sheet.thickness), shape.angle.degrees)
   radius = F64(max(@punch.radius, @die.opening * 16 / 100))
   turn = pi * F64(180 - degrees) / 180.0
@@ -132,13 +165,19 @@ fn Model.verdict(self, shape: Shape) -> Verdict {
   width = nearest((radius + sheet) * (2.0 - 2.0 * turn.cos()).sqrt())
 
   outside = shape.flange.length + if shape.flange.is_inside { nearest(sheet * tangent) } else { 0 }
-  x = outside + nearest(compensation / 2.0)
-  r = @die.height + (@sheet.thickness + 1) / 2 + 1000 * shape.lift.millimetres
+  is_web = start is not none
+  outer_radius = nearest(radius) + @sheet.thickness
+  x = outside
+    + nearest(compensation / 2.0)
+    + if is_web and shape.flange.is_inside { @sheet.thickness } else { 0 }
+  above_die = if is_web { outer_radius } else { (@sheet.thickness + 1) / 2 }
+  r = @die.height + above_die + 1000 * shape.lift.millimetres
 
   // The finished leg runs from the corner, past the curve's end, to the shoulder.
   half_angle = (pi - turn) / 2.0
   straight = F64(@die.opening) / 2.0 / half_angle.sin() - (radius + sheet) / half_angle.tan()
   shortest = max(@die.opening / 2 + 1, nearest(arc / 2.0) + nearest(straight))
+    + if is_web { outer_radius } else { 0 }
 
   :refused(
     if degrees < @punch.sharpest {
@@ -161,6 +200,14 @@ fn Model.verdict(self, shape: Shape) -> Verdict {
   )
 }
 
+fn Model.first_refused(self) -> Int? {
+  for index in 0..@bends.size {
+    if @verdict(index) is :refused(_) { return index }
+  }
+
+  none
+}
+
 // The lines of the whole answer, with one space between words.
 fn Model.answer(self) -> List<Text> {
   if @bends.is_empty() { return ["Still needed: bend."] }
@@ -168,9 +215,10 @@ fn Model.answer(self) -> List<Text> {
   var rows = List<Text>(), rows_with_positions = List<Text>(), refusals = List<Text>()
   for index, bend in @bends {
     Shape { angle, flange, lift } = bend.shape
-    row = "{index + 1} {bend.name} {angle.degrees} {flange.typed} {lift.millimetres}"
+    row =
+      "{index + 1} {bend.name} {angle.degrees} {flange.typed}{bend.from_words()} {lift.millimetres}"
     rows.push(row)
-    match @verdict(bend.shape) {
+    match @verdict(index) {
       :reached(x, r) => rows_with_positions.push("{row} {x} {r}")
       :refused(reason) => refusals.push("Refused: {bend.name} {reason}.")
     }
@@ -194,14 +242,25 @@ fn session_for(model: Model) -> Session {
 }
 
 fn expect_same_answer(edit session: Session, edit model: Model, step: Edit) {
-  answer = session.answer(model.apply(step))
+  typed = model.apply(step) catch ModelMistake(mistake) {
+    expect session.answer(mistake.line) fails command.Mistake { .. }
+    "show"
+  }
+
+  answer = session.answer(typed)
   expect answer.lines().map(line => line.words().list().join(" ")) == model.answer()
 }
 
-// One bend at fault hides all the positions, so this takes those out of a copy to see the rest.
+// One bend at fault hides all the positions, so this takes those out of a copy to see the rest. A
+// bend that starts at one of them is gauged from its edge first.
 fn expect_same_once_mended(take session: Session, take model: Model) {
-  while model.bends.find_where(bend => model.verdict(bend.shape) is :refused(_)) is some(index) {
-    expect_same_answer(edit session, edit model, :remove(u8(index)))
+  while model.first_refused() is some(index) {
+    step: Edit = match model.bends.find_where(bend => bend.start == model.bends[index].name) {
+      some(user) => :change(u8(user), model.bends[user].shape, none)
+      none => :remove(u8(index))
+    }
+
+    expect_same_answer(edit session, edit model, step)
   }
 }
 
@@ -222,16 +281,25 @@ test "every bend matches the model, with every sheet and every pair of tools" {
   }
 
   var session = session_for(model)
-  expect_same_answer(edit session, edit model, :add(Shape {
-    angle: :square,
-    flange: :usual,
-    lift: :level,
-  }))
+  usual = Shape { angle: :square, flange: :usual, lift: :level }
+  expect_same_answer(edit session, edit model, :add(usual, none))
+
+  // The last bend is the one that's tried, either alone or starting at the first.
+  start: u8? = each(none, 0)
+  if start is not none {
+    expect_same_answer(edit session, edit model, :add(usual, start))
+  }
+
+  last = u8(model.bends.size - 1)
 
   for angle in ModelAngle.all {
     for flange in ModelFlange.all {
       for lift in ModelLift.all {
-        expect_same_answer(edit session, edit model, :change(0, Shape { angle, flange, lift }))
+        expect_same_answer(
+          edit session,
+          edit model,
+          :change(last, Shape { angle, flange, lift }, start),
+        )
       }
     }
   }
