@@ -28,3 +28,13 @@ grep -q '^backgauge: ' errors
 # Far more bends than any part has. The whole setup is printed after each.
 { tooling; yes 'bend 90 50 outside' | head -n 500; } | "$PROGRAM" shop.txt > out
 tail -n 1 out | grep -q '^ 500  B500 .* 48003  101000$'
+
+# As many again, each starting at the one before, and then with the first moved to the end.
+{ tooling; echo 'bend 90 50 outside'; seq -f 'bend 90 46 inside from B%g' 499; } > lines
+"$PROGRAM" shop.txt < lines > out
+tail -n 1 out | grep -q '^ 500  B500 .* inside from B499 .* 48003  104560$'
+
+code=0
+{ cat lines; echo order $(seq -f 'B%g' 2 500) B1; } | "$PROGRAM" shop.txt > out || code=$?
+[ "$code" = 1 ]
+[ "$(grep '^Refused' out)" = "Refused: B2 starts at B1, which isn't made yet." ]
