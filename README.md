@@ -40,9 +40,8 @@ After `flange B1 700 outside`, no positions are printed until that bend is mende
 
     Refused: B1 needs X 698003 µm, outside the travel of 5000 to 600000 µm.
 
-The angle is the one between the legs. A flange runs from the edge or face that touches the finger
-to the bend, so give a channel's web by its outside width, and never from one inner face to the
-other. A lift moves the finger up or down from the middle of the sheet's edge. `help` lists all the
+The angle is the one between the legs. A flange runs from the sheet's edge to the bend, unless it
+has a `from`. A lift moves the finger up or down from the middle of that edge. `help` lists all the
 commands.
 
 At a terminal, Tab completes names, `punch`, `die` or `order` alone opens a menu, and a refused bend
@@ -50,15 +49,42 @@ is offered for editing. Lines can also be piped in, and then they stop at the fi
 exit code is 1 if the last setup was refused, or if piped input had a mistake or left the setup half
 made. It's 2 if the shop file, the input or the output can't be used.
 
+## Channels and trays
+
+A channel's second bend is gauged with the finger against the flange that's already standing. Say so
+with `from`. With the same sheet and tools, in a new part:
+
+    bend 90 30 outside
+    bend 90 96 inside from B1
+
+That gives:
+
+    2 mm sheet, punch P88-R0.8, die V16
+    step  bend  angle  flange (mm)  side            lift (mm)  X (µm)  R (µm)
+       1  B1       90           30  outside                 0   28003  101000
+       2  B2       90           96  inside from B1          0   98003  104560
+
+`inside` runs from inner face to inner face, and `outside` from outer face to outer face, so
+`100 outside from B1` has the same X. R puts the finger where B1's curve ends, and a lift moves it
+from there. B2 is refused if B1 comes later in the order or is more open than 90 degrees, and B1
+can't be removed while B2 starts at it.
+
+**The console takes the sheet between the two bends to be flat, and the earlier flange to point
+up.** It can't tell if there's another bend between them, or if the part has been turned over.
+
 ## What's proved
 
 These hold for every line and every setup, as long as the program doesn't stop with a panic.
 
 **X and R**
 - An outside and an inside dimension give the same X just when they match. Up to 90 degrees, that
-  means that they differ by the thickness. How much they differ on a more open bend is only tested.
+  means that they differ by the thickness, or by twice that with `from`. How much they differ on a
+  more open bend is only tested.
+- `from` adds the thickness to an inside dimension's X, and nothing to an outside one's.
 - A longer flange moves X by just as much. How much the bend takes off it is only tested.
-- R is the die's height, plus half the thickness rounded up to a micrometre, plus the lift.
+- R is the die's height, plus half the thickness rounded up to a micrometre, plus the lift. With
+  `from`, it's the die's height, plus the inside radius to the nearest micrometre, plus the
+  thickness, plus the lift.
 
 **Answers**
 - If the gauge in the shop file can reach every bend, an edit or `show` is answered with a row for
@@ -68,6 +94,8 @@ These hold for every line and every setup, as long as the program doesn't stop w
 - If it can't, the table has no positions, and there's a line that names each bend at fault, and no
   other. An unfinished setup gets no positions either. Whether a bend fits the tools depends on its
   curve's width and on how much of the flange is drawn into the die, which are only tested.
+- There are no positions if a bend starts at one that isn't made yet, or at one that's more open
+  than 90 degrees. With `from`, the shortest X is longer by just the outer radius.
 - The reason on a refused bend's line is true, and is the first that applies in NOTES.md's list.
   Putting it into words is only tested.
 - `help`, `tools`, `quit` and a blank line are answered with nothing from the setup.
@@ -80,13 +108,15 @@ These hold for every line and every setup, as long as the program doesn't stop w
 **Commands**
 - A line is read as the command that it spells, with each word in its place, none ignored and no
   number rounded. A command that's well formed is carried out, unless it names a tool or a bend that
-  isn't there, or is an order that doesn't name every bend once.
+  isn't there, starts a bend at itself, removes one that another starts at, or is an order that
+  doesn't name every bend once.
+- No bend is ever left starting at itself, or at one that isn't there.
 - No word on a line is read as a length or an angle if it has anything in it but digits, a point and
   a sign. For the shop file, that's only tested.
 - A `punch` or `die` line picks a tool by its whole name, in either case.
 - When a whole name is typed in a menu, in either case, the choice with that name is ranked first.
   That it's then marked, and that Enter picks it, is only tested.
-- A `flange` line changes no other bend's X, and no R.
+- A `flange` line changes no other bend's X, and no R, and keeps the bend's `from`.
 - `change` replaces the whole bend in its place. It, `bend` and `remove` leave the other bends,
   their order, the thickness and the tools alone, and a new thickness or tool alters no bend.
 - Reordering loses, repeats and alters no bend, and gives the order that was asked for.
@@ -99,11 +129,12 @@ These hold for every line and every setup, as long as the program doesn't stop w
 
 - The dimensions of a bend's curve, which use floating point. They're compared with worked examples,
   and with generated drawings at any angle, to the nearest micrometre. X is compared with generated
-  parts to within 1.5 µm. All of those share the bend model, so they can't show that it suits your
-  machine.
+  parts to within 1.5 µm, and with generated webs to within 2 µm. All of those share the bend model,
+  so they can't show that it suits your machine.
 - That an accepted flange stays on the die's shoulder, against generated drawings of the bent part.
+  Those have no `from`.
 - Whole answers, word for word, against a plain model. That covers generated edits, and every
-  combination of a few sheets, tools, angles, flanges and lifts.
+  combination of a few sheets, tools, angles, flanges and lifts, with and without `from`.
 - Reading the shop file, the `tools` and `help` lists, the error messages and the other exit codes.
 - Completion, menus, pasting and the offer to edit, on a simulated terminal.
 
