@@ -1,11 +1,12 @@
 # Notes
 
 ## Open questions about the spec
-- **Should a lift be refused if it takes the finger off the standing flange?** With `from`, a
-  negative lift puts the finger on the earlier bend's curve. If that bend is sharper than 90
-  degrees, its flange leans away, so a positive lift misses the outermost point too. Either way the
-  sheet goes in further than X says. As the ticket asks, any lift is added to R, and only the usual
-  limits apply.
+- **Should a bend be refused if only its rounding takes it past a limit?** The nearest multiple of
+  the resolution can be outside the travel, below the die's shoulder or too short an X for the
+  tools, though the exact figure isn't. With a die 100.2 mm high and `r 1`, an R of 100.45 would be
+  shown as 100. The ticket doesn't say, and rules 2 to 4 forbid that position, so the bend is
+  refused, as SPEC.md has it. The other way is to give the next multiple inside the limit, which
+  could be almost a whole step from the drawing.
 
 ## Rules that must always hold
 1. An outside dimension and the inside dimension that matches it give the same X, on a web too.
@@ -20,6 +21,8 @@
 9. Piped input never gives me positions after a mistake, and never exits with 0 on a half-made
    setup.
 10. I never get positions for an order in which a bend is gauged from one that isn't made yet.
+11. If the shop has a resolution, every X and R in a table is a multiple of it. Rules 1 to 5 hold of
+    those figures.
 
 ## Other rules
 - Bends are air bends, by DIN 6935, with the deduction taken at every angle. The inside radius is
@@ -35,6 +38,10 @@
 - R is the height above the table of the point where the finger touches the sheet: the die's height,
   plus half the thickness, plus any lift. With `from`, the outer radius takes the place of half the
   thickness. That's the inside radius, to the nearest micrometre, plus the thickness.
+- Any lift may be used with `from`, since the console doesn't know the finger's shape.
+- With a resolution, a table gives each X and R to the nearest multiple, counted from 0, and halfway
+  goes up. What's rounded is the exact figure: the whole micrometres, lift included, that a shop
+  with no resolution is given. What was typed is never rounded.
 - `from` comes before `lift`. It's a mistake if it names a bend that isn't there, or the one that's
   being changed. `flange` takes no `from`, and keeps the one that the bend has.
 - Removing a bend that others start at is a mistake, whose message names each of them. Several bends
@@ -47,6 +54,8 @@
   flat or at its finished angle. The shoulder is taken as sharp, with no margin. In a 16 mm die, the
   shortest outside flange at 90 degrees is 11.314 mm. With `from`, the shortest X is longer by the
   outer radius, so that the earlier bend's curve doesn't rest on the shoulder.
+- With a resolution, a bend has to be within every limit both at its exact figures and at its
+  rounded ones. So rounding never lets in a bend that would be refused without it.
 - Tonnage and collisions aren't checked.
 - A refused edit is kept, so that a setup can be mended over several lines. A line with a mistake in
   it, such as an unknown tool, is reported on standard error and dropped.
@@ -60,7 +69,9 @@
 - Each refused bend gets one reason, and the tools' limits come before the gauge's. It's the first
   of these that applies: starts at a bend that isn't made yet, starts at one that's too open,
   sharper than the punch, sharper than the die, wider than the die, too short a flange, R below the
-  shoulder, X outside the travel, and R outside the travel.
+  shoulder, X outside the travel, and R outside the travel. It has the exact figures. Only if none
+  applies are the last four tried on the rounded figures, and then the refusal gives those, and ends
+  with "once it's rounded".
 - At a terminal, a line that changes the setup and leaves it refused is followed by an offer to edit
   the refused bend that would be made first. The line that's offered keeps its `from` and its lift.
 - A bend keeps its name when it's moved, and a removed bend's name isn't used again until `new`.
@@ -73,6 +84,9 @@
   V8, typing V8 and Enter gives V80.
 - Tables and the order's menu show `from B1` after the side. Tab completes `from`, then the name of
   any bend but the one that's being changed, and then `lift`.
+- The shop file may have one `resolution x MM r MM` line, anywhere in it, with two lengths above 0.
+  A bad or a second one is an error that gives its line number. `tools` ends with the resolution, if
+  there is one.
 - A line that starts with # is skipped, in the shop file and at the console.
 - A number, on a line or in the shop file, is digits with at most one point, and perhaps a sign in
   front. One with an exponent, such as 4e2, is a bad number.
