@@ -146,10 +146,15 @@ pub fn tools(shop: Shop) -> Text {
     dies.push([die.name, as_typed(die.angle), as_typed(die.opening), as_typed(die.height)])
   }
 
+  var gauge = "The gauge travels {travel(shop.gauge.x)} in X, and {travel(shop.gauge.r)} in R.\n"
+  if shop.gauge.resolution is some(step) {
+    gauge.add("Its resolution is {distance(step.x)} in X, and {distance(step.r)} in R.\n")
+  }
+
   [
     unicode.format_table(punches, [:left, :right, :right]),
     unicode.format_table(dies, [:left, :right, :right, :right]),
-    "The gauge travels {travel(shop.gauge.x)} in X, and {travel(shop.gauge.r)} in R.\n",
+    gauge,
   ].join("\n")
 }
 

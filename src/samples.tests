@@ -1,13 +1,20 @@
 // What the tests of several modules share.
 import ./geometry { Flange, Tooling }
 import ./reach { Bend, BendNumber }
-import ./shop { Shop }
+import ./shop { Resolution, Shop }
 import ./units { Angle, Length, Offset }
 
 pub const shop_file: [u8] = embed "../examples/shop.txt"
 
 pub fn sample_shop() -> Shop {
   shop.parse(shop_file.utf8_lossy()) catch e { panic("the example is valid: {e.message}") }
+}
+
+// The example shop, with a gauge that's set in these steps.
+pub fn stepped_shop(x: Length, r: Length) -> Shop {
+  var machine = sample_shop()
+  machine.gauge.resolution = Resolution { x, r }
+  machine
 }
 
 // With 2 mm of sheet, X at 90 degrees is the outside dimension less 1.997 mm, and R is 101 mm.

@@ -1,4 +1,4 @@
-import ./samples { sample_shop }
+import ./samples { sample_shop, stepped_shop }
 
 fn session_after(lines: [Str]) -> Session {
   var session = Session.new(sample_shop())
@@ -146,6 +146,12 @@ test "a table shows from while the setup is unfinished" {
 
 test "a new part starts from nothing" {
   expect session_after(["bend 90 50 outside", "new"]) == Session.new(sample_shop())
+}
+
+test "tools ends with one more line if the shop has a resolution" {
+  var plain = Session.new(sample_shop()), stepped = Session.new(stepped_shop(0.01, 0.5))
+  expect stepped.answer("tools")
+    == plain.answer("tools") + "Its resolution is 10 µm in X, and 500 µm in R.\n"
 }
 
 test "help lists every command, and fits in 80 columns" {

@@ -5,7 +5,10 @@ import ./units { Angle, Length, Millimetres, Offset }
 // Both ends can be reached.
 pub data Travel { low: Offset, high: Offset } where low <= high
 
-pub data Gauge { x: Travel, r: Travel }
+// The gauge can only be set to multiples of these.
+pub data Resolution { x: Length, r: Length }
+
+pub data Gauge { x: Travel, r: Travel, resolution: Resolution? = none }
 
 // `angle` is the sharpest bend that the tool can make.
 pub data Punch { name: Text, angle: Angle, radius: Length }
@@ -46,6 +49,7 @@ pub data BadShop { message: Text }
 // The lines of the file that have been read so far. Tools are keyed by `unicode.name_key`.
 type Listing {
   gauge: Gauge? = none,
+  resolution: Resolution? = none,
   punches: Map<Text, Punch> = Map(),
   dies: Map<Text, Die> = Map(),
 }
@@ -66,7 +70,11 @@ pub fn parse(text: Str) -> Shop {
   gauge = listing.gauge else fail BadShop { message: "there's no gauge line" }
   if listing.punches.is_empty() { fail BadShop { message: "there's no punch" } }
   if listing.dies.is_empty() { fail BadShop { message: "there's no die" } }
-  Shop { gauge, punches: listing.punches.values(), dies: listing.dies.values() }
+  Shop {
+    gauge: Gauge { ..gauge, resolution: listing.resolution },
+    punches: listing.punches.values(),
+    dies: listing.dies.values(),
+  }
 }
 
 fn Listing.add(edit self, line: Str) {
@@ -77,6 +85,13 @@ fn Listing.add(edit self, line: Str) {
     ["gauge", "x", x_low, "to", x_high, "r", r_low, "to", r_high] => {
       if @gauge is not none { fail BadShop { message: "the gauge is listed twice" } }
       @gauge = Gauge { x: parse_travel(x_low, x_high), r: parse_travel(r_low, r_high) }
+    }
+    ["resolution", "x", x, "r", r] => {
+      if @resolution is not none { fail BadShop { message: "the resolution is listed twice" } }
+      @resolution = Resolution {
+        x: units.parse_length("resolution", x),
+        r: units.parse_length("resolution", r),
+      }
     }
     ["punch", name, "angle", angle, "radius", radius] => add_tool(edit @punches, name, Punch {
       name,
@@ -92,6 +107,7 @@ fn Listing.add(edit self, line: Str) {
       })
     }
     ["gauge", ..] => expected("gauge x MM to MM r MM to MM")
+    ["resolution", ..] => expected("resolution x MM r MM")
     ["punch", ..] => expected("punch NAME angle DEGREES radius MM")
     ["die", ..] => expected("die NAME angle DEGREES opening MM height MM")
     else => expected("a gauge, a punch or a die")

@@ -24,7 +24,9 @@ test "any machine and tools read back as they were written" (
   opening: Length,
   height: Length,
 ) {
+  resolution_line = gauge.resolution.map(step => "resolution x {step.x} r {step.r}") else ""
   text = """
+    {resolution_line}
     die V angle {angles.1} opening {opening} height {height}
     gauge x {gauge.x.low} to {gauge.x.high} r {as_typed(gauge.r.low)} to {as_typed(gauge.r.high)}
     punch P angle {angles.0} radius {radius}
@@ -39,6 +41,26 @@ test "any machine and tools read back as they were written" (
 test "a travel may start below zero, or be a single position" {
   expect parse("gauge x -20 to 400 r 101 to 101\n{punch_line}{die_line}").gauge
     == Gauge { x: Travel { low: -20, high: 400 }, r: Travel { low: 101, high: 101 } }
+}
+
+test "the resolution may be on any line" {
+  var lines: List<Text> = [gauge_line, punch_line, die_line]
+  lines.insert(each(0..=3), "resolution x 0.01 r 0.5\n")
+  expect parse(lines.join("")).gauge
+    == Gauge { ..sample_shop().gauge, resolution: Resolution { x: 0.01, r: 0.5 } }
+}
+
+test "a resolution has both its numbers, and is only given once" {
+  words = each("", "x 0.01", "r 0.5", "x 0.01 r", "r 0.5 x 0.01", "x 0.01 r 0.5 mm")
+  expect problem("{gauge_line}resolution {words}") == "line 2: expected resolution x MM r MM"
+  expect problem("resolution x 1 r 1\n{gauge_line}resolution x 1 r 1")
+    == "line 3: the resolution is listed twice"
+}
+
+test "a resolution is written like any other length" {
+  word = each("0", "-0.5", "0.0005", "1e1", "1000000.001", "fine")
+  expect problem(each("resolution x {word} r 1", "resolution x 1 r {word}"))
+    == "line 1: the resolution must be 0.001 to 1000000 mm, with up to 3 decimals, not \"{word}\""
 }
 
 test "a tool is found by its whole name, in either case" {
