@@ -1,7 +1,7 @@
 // Decides whether the machine can reach a setup. Every position that's printed comes from `plan`.
 import ./geometry { Contact, Flange, Tooling, curve, gauge_r, gauge_x, outer_radius }
 import ./shop { Gauge }
-import ./units { Angle, Millimetres, Offset }
+import ./units { Angle, Millimetres, Offset, nearest_multiple }
 
 // A bend keeps its number wherever it's moved in the order.
 pub type BendNumber = distinct Int
@@ -25,6 +25,7 @@ pub type Obstacle =
   | below_shoulder(r: Millimetres)
   | x_outside_travel(x: Millimetres)
   | r_outside_travel(r: Millimetres)
+  | once_rounded(Obstacle)  // The exact position is clear, and the gauge's setting for it isn't.
 
 pub type Plan = ready(Map<BendNumber, Position>) | refused(Map<BendNumber, Obstacle>)
 
@@ -44,6 +45,18 @@ pub fn position(tooling: Tooling, bend: Bend) -> Position {
     x: gauge_x(tooling, bend.angle, bend.flange, contact),
     r: gauge_r(tooling, bend.lift, contact),
   }
+}
+
+// The nearest position that the gauge can be set to, whether or not it's within the travel.
+pub fn setting(gauge: Gauge, exact: Position) -> Position {
+  claim match gauge.resolution {
+    some(step) => result.x == nearest_multiple(exact.x, step.x)
+      and result.r == nearest_multiple(exact.r, step.r)
+    none => result == exact
+  }
+
+  step = gauge.resolution else return exact
+  Position { x: nearest_multiple(exact.x, step.x), r: nearest_multiple(exact.r, step.r) }
 }
 
 // Returns why the finger would have no standing flange to touch, if the bend needs one.
@@ -80,12 +93,23 @@ fn obstacle(gauge: Gauge, tooling: Tooling, bend: Bend, at: Position) -> Obstacl
   none
 }
 
+// Rounding can take a position that's just inside a limit to the other side of it.
+fn rounding_obstacle(gauge: Gauge, tooling: Tooling, bend: Bend, rounded: Position) -> Obstacle? {
+  if gauge.resolution is none { return none }
+  :once_rounded(try obstacle(gauge, tooling, bend, rounded))
+}
+
 // The same rules for the claims, with nothing shared but the geometry.
 pub spec fn can_reach(gauge: Gauge, tooling: Tooling, bends: Bends, number: BendNumber) -> Bool {
   bend = bends.get(number) else return false
-  at = position(tooling, bend)
+  exact = position(tooling, bend)
   has_face_to_touch(bends, number, bend)
-    and gauge.x.low <= at.x <= gauge.x.high
+    and is_within_limits(gauge, tooling, bend, exact)
+    and is_within_limits(gauge, tooling, bend, setting(gauge, exact))
+}
+
+spec fn is_within_limits(gauge: Gauge, tooling: Tooling, bend: Bend, at: Position) -> Bool {
+  gauge.x.low <= at.x <= gauge.x.high
     and gauge.r.low <= at.r <= gauge.r.high
     and at.r >= tooling.die.height
     and bend.angle >= max(tooling.punch.angle, tooling.die.angle)
@@ -112,7 +136,25 @@ pub spec fn is_first_reason(
   reason: Obstacle,
 ) -> Bool {
   bend = bends.get(number) else return false
-  (at, shape, die) = (position(tooling, bend), curve(tooling, bend.angle), tooling.die)
+  exact = position(tooling, bend)
+  match reason {
+    :once_rounded(cause) => is_within_limits(gauge, tooling, bend, exact)
+      and has_face_to_touch(bends, number, bend)
+      and is_first_reason_at(setting(gauge, exact), gauge, tooling, bends, number, cause)
+    else => is_first_reason_at(exact, gauge, tooling, bends, number, reason)
+  }
+}
+
+spec fn is_first_reason_at(
+  at: Position,
+  gauge: Gauge,
+  tooling: Tooling,
+  bends: Bends,
+  number: BendNumber,
+  reason: Obstacle,
+) -> Bool {
+  bend = bends.get(number) else return false
+  (shape, die) = (curve(tooling, bend.angle), tooling.die)
   has_face = has_face_to_touch(bends, number, bend)
   suits_punch = has_face and bend.angle >= tooling.punch.angle
   suits_both = suits_punch and bend.angle >= die.angle
@@ -137,6 +179,7 @@ pub spec fn is_first_reason(
     :x_outside_travel(x) => tools_allow and not x_in_travel and x == at.x
     :r_outside_travel(r) =>
       tools_allow and x_in_travel and not (gauge.r.low <= r <= gauge.r.high) and r == at.r
+    :once_rounded(_) => false
   }
 }
 
@@ -156,6 +199,13 @@ pub fn plan(gauge: Gauge, tooling: Tooling, bends: Bends) -> Plan {
     }
   }
 
+  // Nobody is given a number that the gauge can't be set to.
+  claim if result is :ready(positions) and gauge.resolution is some(step) {
+    every _, at in positions {
+      at.x.units % step.x.units == 0 and at.r.units % step.r.units == 0
+    }
+  }
+
   // Nobody is sent to gauge from a flange that they haven't bent yet.
   claim if result is :ready(_) {
     every step, bend in bends.values() {
@@ -168,7 +218,8 @@ pub fn plan(gauge: Gauge, tooling: Tooling, bends: Bends) -> Plan {
   // Each bend has its own position, which no other bend has a say in.
   claim if result is :ready(positions) {
     every number, bend in bends {
-      can_reach(gauge, tooling, bends, number) and positions.get(number) == position(tooling, bend)
+      can_reach(gauge, tooling, bends, number)
+        and positions.get(number) == setting(gauge, position(tooling, bend))
     }
   }
 
@@ -199,7 +250,8 @@ pub fn plan(gauge: Gauge, tooling: Tooling, bends: Bends) -> Plan {
         not obstacles.has(done)
       } else {
         obstacles.has(done) != can_reach(gauge, tooling, bends, done)
-          and (obstacles.has(done) or positions.get(done) == position(tooling, each_bend))
+          and (obstacles.has(done)
+            or positions.get(done) == setting(gauge, position(tooling, each_bend)))
       }
     }
 
@@ -207,10 +259,14 @@ pub fn plan(gauge: Gauge, tooling: Tooling, bends: Bends) -> Plan {
       or (bends.position(obstacles.key_at(0)) is some(first)
         and every step in 0..first { can_reach(gauge, tooling, bends, bends.key_at(step)) })
 
-    at = position(tooling, bend)
-    match start_obstacle(bends, number, bend) else obstacle(gauge, tooling, bend, at) {
+    exact = position(tooling, bend)
+    rounded = setting(gauge, exact)
+    first_reason = start_obstacle(bends, number, bend)
+      else obstacle(gauge, tooling, bend, exact)
+      else rounding_obstacle(gauge, tooling, bend, rounded)
+    match first_reason {
       some(reason) => obstacles[number] = reason
-      none => positions[number] = at
+      none => positions[number] = rounded
     }
   }
 

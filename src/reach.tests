@@ -1,5 +1,5 @@
 import math { pi }
-import ./samples { bend_of, sample_shop, sample_tooling }
+import ./samples { bend_of, sample_shop, sample_tooling, stepped_shop }
 import ./shop { Die, Punch, Travel }
 import ./units { Length }
 
@@ -150,6 +150,51 @@ test "against a standing flange too, R may be level with the shoulder, and no lo
   expect refusals([bend_of(30), bend_of(100, lift: -4.56, from: 1)]) == []
   expect refusals([bend_of(30), bend_of(100, lift: -4.561, from: 1)])
     == [(2, :below_shoulder(99.999))]
+}
+
+test "rounding may take X to either end of the travel, and no further" {
+  gauge = Gauge { ..stepped_shop(0.1, 1).gauge, x: Travel { low: 20.01, high: 599.99 } }
+  expect refusal(bend_of(22.046), gauge: gauge) == :once_rounded(:x_outside_travel(20))
+  expect refusal(bend_of(each(22.047, 601.946)), gauge: gauge) is none
+  expect refusal(bend_of(601.947), gauge: gauge) == :once_rounded(:x_outside_travel(600))
+
+  on_steps = Gauge { ..gauge, x: Travel { low: 20, high: 600 } }
+  expect refusal(bend_of(each(22.046, 601.947)), gauge: on_steps) is none
+}
+
+test "rounding may not take R out of the travel" {
+  gauge = Gauge { ..stepped_shop(0.1, 1).gauge, r: Travel { low: 110.2, high: 249.8 } }
+  expect refusal(bend_of(50, lift: 9.499), gauge: gauge) == :once_rounded(:r_outside_travel(110))
+  expect refusal(bend_of(50, lift: each(9.5, 148.499)), gauge: gauge) is none
+  expect refusal(bend_of(50, lift: 148.5), gauge: gauge) == :once_rounded(:r_outside_travel(250))
+}
+
+test "rounding may take R down to the shoulder, and no lower" {
+  expect refusal(bend_of(50, lift: -0.9), gauge: stepped_shop(0.1, 0.5).gauge) is none
+
+  gauge = stepped_shop(0.1, 0.3).gauge
+  expect refusal(bend_of(50, lift: -0.95), gauge: gauge) is none
+  expect refusal(bend_of(50, lift: -0.951), gauge: gauge) == :once_rounded(:below_shoulder(99.9))
+}
+
+test "rounding may not take a flange off the shoulder" {
+  gauge = stepped_shop(0.1, 1).gauge
+  expect refusal(bend_of(11.346), gauge: gauge) == :once_rounded(:flange_too_short(9.3, 9.317))
+  expect refusal(bend_of(11.347), gauge: gauge) is none
+  expect refusal(bend_of(50), gauge: stepped_shop(1_000_000, 1).gauge)
+    == :once_rounded(:flange_too_short(0, 9.317))
+}
+
+test "a bend that's refused at its exact figures keeps that reason, however they round" {
+  gauge = stepped_shop(0.5, 0.5).gauge
+  expect refusal(bend_of(601.998), gauge: gauge) == :x_outside_travel(600.001)
+  expect refusal(bend_of(50, lift: 149.001), gauge: gauge) == :r_outside_travel(250.001)
+  expect refusal(bend_of(50, lift: -1.001), gauge: gauge) == :below_shoulder(99.999)
+  expect refusal(bend_of(11.313), gauge: gauge) == :flange_too_short(9.316, 9.317)
+
+  // Rounded, this one would be below the shoulder, which is an earlier reason.
+  expect refusal(bend_of(700, lift: -1), gauge: stepped_shop(0.5, 0.3).gauge)
+    == :x_outside_travel(698.003)
 }
 
 type PartSize = Length where it <= 200

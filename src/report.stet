@@ -2,7 +2,7 @@
 import unicode
 import ./command { Verb, bend_name, side_words }
 import ./geometry { Tooling }
-import ./reach { Bend, BendNumber, Bends, Obstacle, Position, position }
+import ./reach { Bend, BendNumber, Bends, Obstacle, Position, position, setting }
 import ./setup { Setup }
 import ./shop { Gauge, Shop, Travel }
 import ./units { Millimetres, as_typed }
@@ -10,9 +10,17 @@ import ./units { Millimetres, as_typed }
 // The cells of one line of a table.
 pub type Row = List<Text>
 
-pub fn ready(tooling: Tooling, bends: Bends, positions: Map<BendNumber, Position>) -> Text {
-  proved require every number, bend in bends { positions.get(number) == position(tooling, bend) }
-  claim shows_positions(result, tooling, bends)
+pub fn ready(
+  gauge: Gauge,
+  tooling: Tooling,
+  bends: Bends,
+  positions: Map<BendNumber, Position>,
+) -> Text {
+  proved require every number, bend in bends {
+    positions.get(number) == setting(gauge, position(tooling, bend))
+  }
+
+  claim shows_positions(result, gauge, tooling, bends)
 
   heading(tooling) + lay_out(bend_rows(bends, positions))
 }
@@ -109,6 +117,7 @@ fn explain(gauge: Gauge, tooling: Tooling, obstacle: Obstacle) -> Text {
     :below_shoulder(r) =>
       "needs R {distance(r)}, below the die's shoulder at {distance(die.height)}"
     :r_outside_travel(r) => "needs R {distance(r)}, outside the travel of {travel(gauge.r)}"
+    :once_rounded(cause) => "{explain(gauge, tooling, cause)}, once it's rounded"
   }
 }
 
@@ -162,14 +171,15 @@ fn travel(axis: Travel) -> Text { "{units.micrometres(axis.low)} to {distance(ax
 
 fn distance(length: Millimetres) -> Text { "{units.micrometres(length)} µm" }
 
-// The text is the heading and a table, in which each bend's row ends with its own X and R.
-pub spec fn shows_positions(text: Str, tooling: Tooling, bends: Bends) -> Bool {
+// The text is the heading and a table, in which each bend's row ends with its own X and R, as the
+// gauge is to be set.
+pub spec fn shows_positions(text: Str, gauge: Gauge, tooling: Tooling, bends: Bends) -> Bool {
   any rows: List<Row> {
     text == heading(tooling) + lay_out(rows)
       and lists_bends(rows, bends)
       and rows[0][6..] == ["X (µm)", "R (µm)"]
       and every step, bend in bends.values() {
-        ends_with_position(rows[step + 1], position(tooling, bend))
+        ends_with_position(rows[step + 1], setting(gauge, position(tooling, bend)))
       }
   }
 }

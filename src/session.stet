@@ -112,7 +112,7 @@ spec fn is_report(text: Str, session: Session) -> Bool {
   tooling = session.setup.tooling() else return report.shows_incomplete(text, session.setup)
   if bends.is_empty() { return report.shows_incomplete(text, session.setup) }
   if every number, _ in bends { can_reach(gauge, tooling, bends, number) } {
-    return report.shows_positions(text, tooling, bends)
+    return report.shows_positions(text, gauge, tooling, bends)
   }
 
   any named: Map<BendNumber, Obstacle> {
@@ -196,7 +196,7 @@ fn Session.describe(self) -> Text {
 
   (some(tooling), some(plan)) = (@setup.tooling(), @plan()) else return report.incomplete(@setup)
   match plan {
-    :ready(positions) => report.ready(tooling, @setup.bends, positions)
+    :ready(positions) => report.ready(@shop.gauge, tooling, @setup.bends, positions)
     :refused(obstacles) => report.refused(@shop.gauge, tooling, @setup.bends, obstacles)
   }
 }
@@ -213,7 +213,7 @@ pub fn flange_line_moves_one_x(
   [verb, name, ..] = line.words().list() else return proof_only(true)
   if verb.lower_ascii() != "flange" { return proof_only(true) }
 
-  before = session.setup.position(watched) else return proof_only(true)
+  before = session.setup.setting(session.shop.gauge, watched) else return proof_only(true)
   spec was = session
   prove if command.parse(line) returns typed {
     typed is some(:flange(number, _)) and command.spells_name(name, number)
@@ -226,6 +226,6 @@ pub fn flange_line_moves_one_x(
     and now.from == then.from
     and now.lift == then.lift
     and (now == then or command.spells_name(name, watched))
-  after = session.setup.position(watched) else return proof_only(false)
+  after = session.setup.setting(session.shop.gauge, watched) else return proof_only(false)
   proof_only(after.r == before.r and (after.x == before.x or command.spells_name(name, watched)))
 }

@@ -1,7 +1,7 @@
 import ./samples { sample_shop, stepped_shop }
 
-fn session_after(lines: [Str]) -> Session {
-  var session = Session.new(sample_shop())
+fn session_after(lines: [Str], take machine: Shop = sample_shop()) -> Session {
+  var session = Session.new(machine)
   for line in ["thickness 2", "punch P88-R0.8", "die V16"] { _ = session.answer(line) }
   for line in lines { _ = session.answer(line) }
   session
@@ -76,6 +76,32 @@ test "each of the other refusals gives its reason" {
     == "Refused: B1 has too short a flange: X is 7003 µm, and these tools need 9317 µm."
   expect last_line(["bend 90 50 outside lift 200"])
     == "Refused: B1 needs R 301000 µm, outside the travel of 60000 to 250000 µm."
+}
+
+test "with a resolution, X and R are rounded, and what was typed isn't" {
+  var session =
+    session_after(["bend 90 50.004 outside", "bend 90 48.004 inside"], stepped_shop(0.01, 0.5))
+  expect session.answer("bend 135 50 outside lift 2.3") == """
+    2 mm sheet, punch P88-R0.8, die V16
+    step  bend  angle  flange (mm)  side     lift (mm)  X (µm)  R (µm)
+       1  B1       90       50.004  outside          0   48010  101000
+       2  B2       90       48.004  inside           0   48010  101000
+       3  B3      135           50  outside        2.3   49390  103500
+
+    """
+}
+
+test "a bend that only its rounding takes past a limit is refused, and the refusal says so" {
+  var session = session_after(["bend 90 50 outside"], stepped_shop(0.01, 0.3))
+  expect session.answer("bend 90 50 outside lift -1") == """
+    2 mm sheet, punch P88-R0.8, die V16
+    step  bend  angle  flange (mm)  side     lift (mm)
+       1  B1       90           50  outside          0
+       2  B2       90           50  outside         -1
+    Refused: B2 needs R 99900 µm, below the die's shoulder at 100000 µm, once it's rounded.
+
+    """
+  expect session.first_refused() == BendNumber(2)
 }
 
 test "an unknown tool or bend is a mistake" {

@@ -1,4 +1,4 @@
-import ./samples { bend_of, sample_tooling }
+import ./samples { bend_of, sample_shop, sample_tooling }
 
 fn three_bends() -> Setup {
   tooling = sample_tooling()
@@ -35,7 +35,7 @@ test "a changed bend keeps its number and its place" {
 test "a new flange moves its own X" {
   var setup = three_bends()
   setup.set_flange(2, Flange { length: 60, side: :inside })
-  expect setup.position(2) == reach.Position { x: 60.003, r: 106 }
+  expect setup.setting(sample_shop().gauge, 2) == reach.Position { x: 60.003, r: 106 }
 }
 
 test "a bend that isn't there can't be edited" {

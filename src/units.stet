@@ -65,6 +65,15 @@ spec fn is_plain_number(word: Str) -> Bool {
   every byte in word.bytes { byte is '0'..='9' | '.' | '+' | '-' }
 }
 
+// Multiples count from 0, and a length that's halfway between two goes up.
+pub fn nearest_multiple(length: Millimetres, step: Length) -> Millimetres {
+  claim result.units % step.units == 0
+  claim -step < (result - length) * 2 <= step
+
+  below = length - Millimetres.units(length.units.floor_mod(step.units))
+  if (length - below) * 2 < step { below } else { below + step }
+}
+
 // Shows a number as it would be typed: 1.5, and not 1.500.
 pub fn as_typed<D: Decimal>(number: D) -> Text { number.text().without_trailing_zeros() }
 

@@ -66,3 +66,15 @@ test "what's shown can be typed back" (length: Length, offset: Offset, angle: An
   expect parse_offset("lift", as_typed(offset)) == offset
   expect parse_angle(as_typed(angle)) == angle
 }
+
+test "a length goes to the nearest multiple, and up from halfway" {
+  expect nearest_multiple(each(47.95, 48, 48.049), 0.1) == 48
+  expect nearest_multiple(48.05, 0.1) == 48.1
+  expect nearest_multiple(each(-0.05, 0.049), 0.1) == 0
+  expect nearest_multiple(-0.051, 0.1) == -0.1
+
+  // An odd step has no halfway.
+  expect nearest_multiple(48.012, 0.025) == 48
+  expect nearest_multiple(48.013, 0.025) == 48.025
+  expect nearest_multiple(48.013, 0.001) == 48.013
+}
