@@ -3,8 +3,9 @@
 // program.
 import math { pi }
 import ./command
-import ./samples { sample_shop }
+import ./samples { shop_file }
 import ./session { Session }
+import ./shop
 
 table ModelSheet | typed: Str | thickness: Int {
   usual          | "2"        | 2000
@@ -24,6 +25,14 @@ table ModelDie | typed: Str | sharpest: Int | opening: Int | height: Int {
   v16          | "V16"      | 88            | 16_000       | 100_000
   acute        | "V16-30"   | 30            | 16_000       | 100_000
   v40          | "V40"      | 85            | 40_000       | 120_000
+}
+
+// Between them, the last two round some bend past each of the limits.
+table ModelSteps | shop_line: Str            | x: Int | r: Int {
+  exact          | ""                        | 1      | 1
+  usual          | "resolution x 0.01 r 0.5" | 10     | 500
+  uneven         | "resolution x 0.9 r 0.3"  | 900    | 300
+  coarse         | "resolution x 9 r 28"     | 9000   | 28_000
 }
 
 table ModelAngle | degrees: Int {
@@ -77,6 +86,7 @@ type Edit =
   | set_die(ModelDie)
 
 type Model {
+  steps: ModelSteps,
   sheet: ModelSheet = :usual,
   punch: ModelPunch = :usual,
   die: ModelDie = :v16,
@@ -143,6 +153,13 @@ fn Model.apply(edit self, step: Edit) -> Text {
 
 fn nearest(micrometres: F64) -> Int { micrometres.round().to_int() else panic("it's finite") }
 
+// Returns the closer of the multiples on either side, or the upper one in a tie.
+fn on_step(micrometres: Int, step: Int) -> Int {
+  above = micrometres.round_up(step)
+  below = above - step
+  if above - micrometres <= micrometres - below { above } else { below }
+}
+
 type Verdict = reached(x: Int, r: Int) | refused(reason: Text)
 
 fn Model.verdict(self, index: Int) -> Verdict {
@@ -172,6 +189,7 @@ fn Model.verdict(self, index: Int) -> Verdict {
     + if is_web and shape.flange.is_inside { @sheet.thickness } else { 0 }
   above_die = if is_web { outer_radius } else { (@sheet.thickness + 1) / 2 }
   r = @die.height + above_die + 1000 * shape.lift.millimetres
+  (set_x, set_r) = (on_step(x, @steps.x), on_step(r, @steps.r))
 
   // The finished leg runs from the corner, past the curve's end, to the shoulder.
   half_angle = (pi - turn) / 2.0
@@ -186,18 +204,28 @@ fn Model.verdict(self, index: Int) -> Verdict {
       "is sharper than the die's {@die.sharpest} degrees"
     } else if width > @die.opening {
       "curves across {width} µm, more than the die's opening of {@die.opening} µm"
-    } else if x < shortest {
-      "has too short a flange: X is {x} µm, and these tools need {shortest} µm"
-    } else if r < @die.height {
-      "needs R {r} µm, below the die's shoulder at {@die.height} µm"
-    } else if x < 5000 or x > 600_000 {
-      "needs X {x} µm, outside the travel of 5000 to 600000 µm"
-    } else if r < 60_000 or r > 250_000 {
-      "needs R {r} µm, outside the travel of 60000 to 250000 µm"
+    } else if @limit_passed(x, r, shortest) is some(reason) {
+      reason
+    } else if @limit_passed(set_x, set_r, shortest) is some(reason) {
+      "{reason}, once it's rounded"
     } else {
-      return :reached(x, r)
+      return :reached(set_x, set_r)
     }
   )
+}
+
+fn Model.limit_passed(self, x: Int, r: Int, shortest: Int) -> Text? {
+  if x < shortest {
+    "has too short a flange: X is {x} µm, and these tools need {shortest} µm"
+  } else if r < @die.height {
+    "needs R {r} µm, below the die's shoulder at {@die.height} µm"
+  } else if x < 5000 or x > 600_000 {
+    "needs X {x} µm, outside the travel of 5000 to 600000 µm"
+  } else if r < 60_000 or r > 250_000 {
+    "needs R {r} µm, outside the travel of 60000 to 250000 µm"
+  } else {
+    none
+  }
 }
 
 fn Model.first_refused(self) -> Int? {
@@ -234,7 +262,7 @@ fn Model.answer(self) -> List<Text> {
 }
 
 fn session_for(model: Model) -> Session {
-  var session = Session.new(sample_shop())
+  var session = Session.new(shop.parse("{shop_file.utf8_lossy()}{model.steps.shop_line}"))
   _ = session.answer("thickness {model.sheet.typed}")
   _ = session.answer("punch {model.punch.typed}")
   _ = session.answer("die {model.die.typed}")
@@ -265,7 +293,7 @@ fn expect_same_once_mended(take session: Session, take model: Model) {
 }
 
 test "every answer matches the model" (edits: List<Edit>) {
-  var model = Model {}
+  var model = Model { steps: each(ModelSteps.all) }
   var session = session_for(model)
   for step in edits {
     expect_same_answer(edit session, edit model, step)
@@ -275,6 +303,7 @@ test "every answer matches the model" (edits: List<Edit>) {
 
 test "every bend matches the model, with every sheet and every pair of tools" {
   var model = Model {
+    steps: each(ModelSteps.all),
     sheet: each(ModelSheet.all),
     punch: each(ModelPunch.all),
     die: each(ModelDie.all),
