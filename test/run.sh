@@ -38,3 +38,15 @@ code=0
 { cat lines; echo order $(seq -f 'B%g' 2 500) B1; } | "$PROGRAM" shop.txt > out || code=$?
 [ "$code" = 1 ]
 [ "$(grep '^Refused' out)" = "Refused: B2 starts at B1, which isn't made yet." ]
+
+# The same chain with a resolution, and then with a bend that would round below the shoulder.
+echo 'resolution x 0.01 r 0.3' >> shop.txt
+"$PROGRAM" shop.txt < lines > out
+tail -n 1 out | grep -q '^ 500  B500 .* inside from B499 .* 48000  104700$'
+
+code=0
+{ cat lines; echo 'bend 90 50 outside lift -1'; } | "$PROGRAM" shop.txt > out || code=$?
+[ "$code" = 1 ]
+grep '^Refused' out > refusals
+[ "$(wc -l < refusals)" -eq 1 ]
+grep -q "^Refused: B501 needs R 99900 .*, once it's rounded.$" refusals
