@@ -49,6 +49,24 @@ is offered for editing. Lines can also be piped in, and then they stop at the fi
 exit code is 1 if the last setup was refused, or if piped input had a mistake or left the setup half
 made. It's 2 if the shop file, the input or the output can't be used.
 
+## The gauge's resolution
+
+If your gauge is set in steps, say so in one line, anywhere in the shop file:
+
+    resolution x 0.01 r 0.5
+
+Both numbers are needed, and each is a length above 0, in millimetres. The table then gives each X
+and R to the nearest multiple of its resolution, still in micrometres, so B3 above shows X 49390.
+Multiples count from 0, a figure that's exactly halfway goes up, and R is rounded once, after the
+lift is added. What you typed is shown as you typed it, and `tools` ends with the resolution.
+
+A bend that's refused without the line is refused in the same words, with its exact figures. A bend
+is also refused if rounding would take it outside the travel, below the die's shoulder, or to an X
+that's too short for the tools. With `r 0.3`, `bend 90 50 outside lift -1` has an exact R of 100000,
+and gets:
+
+    Refused: B4 needs R 99900 µm, below the die's shoulder at 100000 µm, once it's rounded.
+
 ## Channels and trays
 
 A channel's second bend is gauged with the finger against the flange that's already standing. Say so
@@ -72,11 +90,16 @@ can't be removed while B2 starts at it.
 **The console takes the sheet between the two bends to be flat, and the earlier flange to point
 up.** It can't tell if there's another bend between them, or if the part has been turned over.
 
+**X is right only while the finger touches the standing flange's outermost point.** Any lift may be
+used with `from`, since the console doesn't know the finger's shape. A negative lift can put the
+finger on the earlier bend's curve, and a positive one can miss that point if the bend is sharper
+than 90 degrees.
+
 ## What's proved
 
 These hold for every line and every setup, as long as the program doesn't stop with a panic.
 
-**X and R**
+**X and R, before they're rounded to a resolution**
 - An outside and an inside dimension give the same X just when they match. Up to 90 degrees, that
   means that they differ by the thickness, or by twice that with `from`. How much they differ on a
   more open bend is only tested.
@@ -86,11 +109,18 @@ These hold for every line and every setup, as long as the program doesn't stop w
   `from`, it's the die's height, plus the inside radius to the nearest micrometre, plus the
   thickness, plus the lift.
 
+**With a resolution**
+- Every X and R in a table is a multiple of its resolution. It's the one nearest to the exact
+  figure, or the upper one from halfway. With no resolution, it's the exact figure.
+- An outside and an inside dimension that match still give the same X.
+- A bend can be reached just when both its exact and its rounded position can. If the exact one
+  can't, the reason has the exact figures.
+
 **Answers**
 - If the gauge in the shop file can reach every bend, an edit or `show` is answered with a row for
   each, in order, that has its name and its own X and R in micrometres. No such X or R is outside
-  the travel, and no such R is below the die's shoulder. Reading that file is only tested, and so is
-  laying the rows out as text.
+  the travel, and no such R is below the die's shoulder, rounded or not. Reading that file is only
+  tested, and so is laying the rows out as text.
 - If it can't, the table has no positions, and there's a line that names each bend at fault, and no
   other. An unfinished setup gets no positions either. Whether a bend fits the tools depends on its
   curve's width and on how much of the flange is drawn into the die, which are only tested.
@@ -134,7 +164,8 @@ These hold for every line and every setup, as long as the program doesn't stop w
 - That an accepted flange stays on the die's shoulder, against generated drawings of the bent part.
   Those have no `from`.
 - Whole answers, word for word, against a plain model. That covers generated edits, and every
-  combination of a few sheets, tools, angles, flanges and lifts, with and without `from`.
+  combination of a few sheets, tools, angles, flanges, lifts and resolutions, with and without
+  `from`.
 - Reading the shop file, the `tools` and `help` lists, the error messages and the other exit codes.
 - Completion, menus, pasting and the offer to edit, on a simulated terminal.
 
