@@ -97,14 +97,20 @@ than 90 degrees.
 
 ## What's proved
 
-These hold for every line and every setup, as long as the program doesn't stop with a panic.
+These hold for every line and every setup, as long as the program doesn't stop with a panic. They
+rest on three jobs that are only tested:
+- Reading the travel, the tools and the resolution from the shop file.
+- Working out a bend's curve. That decides how much the bend takes off X, and whether it fits the
+  die.
+- Getting each line to the setup as it was typed, and each answer to the screen as a table or in
+  words. That includes what's picked in a menu.
 
 **X and R, before they're rounded to a resolution**
 - An outside and an inside dimension give the same X just when they match. Up to 90 degrees, that
   means that they differ by the thickness, or by twice that with `from`. How much they differ on a
   more open bend is only tested.
 - `from` adds the thickness to an inside dimension's X, and nothing to an outside one's.
-- A longer flange moves X by just as much. How much the bend takes off it is only tested.
+- Making a flange longer adds just that much to X.
 - R is the die's height, plus half the thickness rounded up to a micrometre, plus the lift. With
   `from`, it's the die's height, plus the inside radius to the nearest micrometre, plus the
   thickness, plus the lift.
@@ -113,47 +119,43 @@ These hold for every line and every setup, as long as the program doesn't stop w
 - Every X and R in a table is a multiple of its resolution. It's the one nearest to the exact
   figure, or the upper one from halfway. With no resolution, it's the exact figure.
 - An outside and an inside dimension that match still give the same X.
-- A bend can be reached just when both its exact and its rounded position can. If the exact one
-  can't, the reason has the exact figures.
+- A bend is refused if either its exact or its rounded position is past a limit. If the exact one
+  is, the reason has the exact figures.
 
 **Answers**
-- If the gauge in the shop file can reach every bend, an edit or `show` is answered with a row for
-  each, in order, that has its name and its own X and R in micrometres. No such X or R is outside
-  the travel, and no such R is below the die's shoulder, rounded or not. Reading that file is only
-  tested, and so is laying the rows out as text.
-- If it can't, the table has no positions, and there's a line that names each bend at fault, and no
-  other. An unfinished setup gets no positions either. Whether a bend fits the tools depends on its
-  curve's width and on how much of the flange is drawn into the die, which are only tested.
+- If the setup is finished and every bend can be reached, an edit or `show` is answered with a row
+  for each bend, in order. The row has that bend's name, and its own X and R in micrometres.
+- No X or R in a table is outside the travel, and no R is below the die's shoulder, rounded or not.
+- If a bend can't be reached, there are no positions at all. Each bend at fault gets a line that
+  names it, and no other bend does. An unfinished setup gets no positions either.
 - There are no positions if a bend starts at one that isn't made yet, or at one that's more open
   than 90 degrees. With `from`, the shortest X is longer by just the outer radius.
 - The reason on a refused bend's line is true, and is the first that applies in NOTES.md's list.
-  Putting it into words is only tested.
-- `help`, `tools`, `quit` and a blank line are answered with nothing from the setup.
+- `help`, `tools`, `quit` and a blank line never print positions.
 - The bend that's picked for the offer to edit is the refused one that would be made first. Making
   the offer is only tested.
 - Apart from prompts, menus and the usage, nothing goes to standard output but the answer to the
-  latest line. That every line is passed on as it was typed, to the setup that the last one left,
-  and that every answer is printed, is only tested.
+  latest line.
 
 **Commands**
-- A line is read as the command that it spells, with each word in its place, none ignored and no
-  number rounded. A command that's well formed is carried out, unless it names a tool or a bend that
-  isn't there, starts a bend at itself, removes one that another starts at, or is an order that
-  doesn't name every bend once.
+- A command is read just as it's typed. No word is ignored, and no number is rounded.
+- A command that's well formed is carried out, unless it names a tool or a bend that isn't there,
+  starts a bend at itself, removes one that another starts at, or is an order that doesn't name
+  every bend once.
 - No bend is ever left starting at itself, or at one that isn't there.
-- No word on a line is read as a length or an angle if it has anything in it but digits, a point and
-  a sign. For the shop file, that's only tested.
+- A length or an angle in a command can only have digits, a point and a sign in it.
 - A `punch` or `die` line picks a tool by its whole name, in either case.
 - When a whole name is typed in a menu, in either case, the choice with that name is ranked first.
-  That it's then marked, and that Enter picks it, is only tested.
 - A `flange` line changes no other bend's X, and no R, and keeps the bend's `from`.
-- `change` replaces the whole bend in its place. It, `bend` and `remove` leave the other bends,
-  their order, the thickness and the tools alone, and a new thickness or tool alters no bend.
-- Reordering loses, repeats and alters no bend, and gives the order that was asked for.
+- `change` replaces the whole bend in its place. `change`, `bend` and `remove` leave the other
+  bends, their order, the thickness and the tools alone.
+- A new thickness or tool keeps what you typed for each bend, and X and R are worked out again.
+- An `order` line gives just the order that it names. It never loses, repeats or alters a bend.
 - A line with a mistake in it changes nothing.
-- Unless the input is a terminal, no line after a mistake is carried out or answered. Nor is the
-  exit code 0 after a mistake, or when the setup has some of its thickness, punch, die and bends but
-  not all. That a good job does exit with 0 is only tested.
+- Piped input stops at its first mistake: no later line is carried out or answered.
+- Piped input never exits with 0 after a mistake, or if its last setup is half made, with some of
+  its thickness, punch, die and bends but not all. That a refused setup exits with 1, and a good job
+  with 0, is only tested.
 
 ## What's only tested
 
