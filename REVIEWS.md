@@ -50,3 +50,50 @@ Unless it says otherwise, each has the example shop, a 2 mm sheet, P88-R0.8 and 
 
 One blemish: at a terminal, with the output piped through `tee`, a table's rows are sometimes drawn
 as a staircase. The figures and the saved file are right.
+
+## 2027-01-07, at 56a1a1b: no bug found
+
+I looked where the review above didn't. What I tried, on the built program:
+- 1,348 random webs with `from`, each drawn as a part that's bent at the printed X, and then
+  measured. Every dimension and R was right to 1 µm. The shortest web that's allowed reached the
+  die's shoulder, flat and finished, also to 1 µm. The drawings share the radius and DIN 6935's
+  factor with the program.
+- 400 terminal sessions of 300 random keys each, with odd tool names, and windows resized down to
+  no rows at all. None panicked, hung or ended early.
+- History and its search, typing ahead through menus, marked pastes into a menu or the offer to
+  edit, Ctrl-Z and `fg`, a terminal that hangs up, and each output redirected at a terminal.
+- Jobs joined end to end, lone CRs, closed input and output, and a shop file in Latin-1, in UTF-16
+  or from a pipe.
+- A number of 10 million digits, a marked paste of 1,500 lines, a menu of 5,000 dies, and 200,000
+  parts in one job (1.4 s).
+
+### For the owner to decide
+
+These are besides the nine above, and none breaks a written rule. The worst is first. Unless it says
+otherwise, each has the example shop, a 2 mm sheet, P88-R0.8 and V16.
+
+1. **Rounding can move X by any amount, with no warning.** `tools` gives the resolution in
+   micrometres, but the file takes millimetres. With `resolution x 10 r 0.5`, meant as 10 µm,
+   `bend 90 56 outside` gets X 50000 where the exact figure is 54003. Should a step that coarse be
+   an error?
+2. **A bend between the edge and another isn't noticed.** For a lipped flange, `bend 90 20 outside`
+   and `bend 90 50 outside` from the same edge give B2 an X of 48003, as if that edge still lay
+   flat. The console can't tell which edge is meant, and README.md warns of this only for `from`.
+3. **Jobs that are joined with no `new` become one part.** If the second job has
+   `bend 90 40 outside` and `flange B1 45 outside`, it's the first job's bend that changes. If the
+   first ends with `quit`, the second is never read, and the exit code is still 0.
+4. **At a terminal, `2>log` hides mistakes.** The prompts stay on the screen, so all looks well.
+   `thickness 3,0` shows nothing, and the next bend gets positions for the old 2 mm sheet.
+5. **A comment runs on past a lone CR.** In a pipe, `# thicker`, CR, `thickness 3` leaves the sheet
+   at 2 mm, and exits with 0. So does a job that's joined to one whose last comment has no line
+   ending: its first line is lost.
+6. **The shortest flange can leave the shoulder partway through the stroke,** since it's only
+   checked flat and finished. It takes a punch that's wide for its die. With a 10 mm sheet, a punch
+   of radius 45 and an 80 mm die, `bend 90 56.6 outside` is accepted. In my drawing, its edge is
+   0.09 mm short of the shoulder at 100 degrees. Should there be a margin?
+7. **With `from`, rounding alone can put the finger on the earlier bend's curve.** README.md says
+   that only of a lift. With `resolution x 0.01 r 1`, a 1.2 mm sheet and V8, R is 82000, and the
+   curve ends at 82480. A pointed finger would be 47 µm out in X, and a flat one not at all.
+
+One blemish: a terminal that isn't set to UTF-8 has its other characters dropped as they're typed,
+so `thickness 1½` in Latin-1 is shown and taken as `thickness 1`. In a marked paste it's a mistake.
