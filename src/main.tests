@@ -797,6 +797,47 @@ test "a menu finds a punch with caps lock on" with scenarios {
   })
 }
 
+test "Enter picks no die for a name that the shop doesn't have" with scenarios {
+  in_shop(() => {
+    console = open_console("{tooling_lines}die V8\nbend 90 50 outside\n")
+    press(console, "die\r", "V40")
+    press(console, "V6", "\nDie V6  0/4")
+    press(console, "\r0", "\nDie V60  0/4")
+    press(console, "\u{1b}", "die\nDie\nbackgauge>")
+    press(console, "show\r", " 81000\nbackgauge>")
+  })
+}
+
+test "the die's menu lists just the names that hold what's typed" with scenarios {
+  (typed, listed) = each(("v16", "2/4\n> V16\n  V16-30"), ("-30", "1/4\n> V16-30"))
+  in_shop(() => {
+    console = open_console()
+    press(console, "die\r", "V40")
+    press(console, typed, "\nDie {typed}  {listed}")
+  })
+}
+
+test "the punch's menu finds the end of a name, but not scattered letters" with scenarios {
+  in_shop(() => {
+    console = open_console()
+    press(console, "punch\r", "Acute30")
+    press(console, "gsnk", "\nPunch gsnk  0/4")
+    press(
+      console,
+      "\u{15}neck\r",
+      "Punch Gooseneck\nStill needed: thickness, die, bend.\nbackgauge>",
+    )
+  })
+}
+
+test "V8 picks V80 in a shop with no V8" with scenarios {
+  with_shop(shop_of(["V18", "V800", "V80"]), () => {
+    console = open_console()
+    press(console, "die\r", "V80")
+    press(console, "V8\r", "\nDie V80\nStill needed: thickness, punch, bend.\nbackgauge>")
+  })
+}
+
 // With so few letters, names often hold one another, or differ only by an accent.
 table Letter | small: Str | capital: Str {
   v          | "v"        | "V"
@@ -1044,5 +1085,21 @@ test "typing B1 in the order's menu picks B1, and not a bend that starts at it" 
     press(console, "order\r", "B1: 90 30 outside")
     press(console, "B1\r", "Still needed: thickness, punch, die.\nbackgauge>")
     expect screen(console).contains("Step 1 B1: 90 30 outside")
+  })
+}
+
+test "the order's menu searches the bends' names, and nothing else that it shows" with scenarios {
+  bends = "bend 90 30 outside\nbend 90 96 inside from B1\nbend 90 20 outside\n"
+  in_shop(() => {
+    console = open_console(tooling_lines + bends)
+    press(console, "order\r", "B3: 90 20 outside")
+    press(console, "2", "\nStep 1 2  1/3\n> B2: 90 96 inside from B1")
+    for shown in ["90", "side", "from", "B2:"] {
+      press(console, "\u{15}{shown}", "\nStep 1 {shown}  0/3")
+    }
+
+    press(console, "\u{15}B1\r", "B3: 90 20 outside")
+    press(console, "B1", "\nStep 2 B1  0/2")
+    press(console, "\r0", "\nStep 2 B10  0/2")
   })
 }
