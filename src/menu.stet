@@ -35,6 +35,8 @@ pub fn choose(question: Str, choices: [Choice]) -> Size? {
 
 // Returns the indexes of the choices to show, in order. Typing always marks the first.
 fn narrow(choices: [Choice], typed: Str) -> List<Size> {
+  claim every index in result { is_named_by(choices[index], typed) }
+
   // A whole name, in any case, comes before whatever else is listed.
   claim if any choice in choices { name_key(choice.name) == name_key(typed) } {
     result.first() is some(first) and name_key(choices[first].name) == name_key(typed)
@@ -53,7 +55,15 @@ fn narrow(choices: [Choice], typed: Str) -> List<Size> {
   [named] + ranked.filter(index => index != named)
 }
 
+// The name holds what was typed, unbroken. A key ignores case, and spaces at either end.
+spec fn is_named_by(choice: Choice, typed: Str) -> Bool {
+  name_key(choice.name).contains(name_key(typed))
+}
+
 fn Menu.view(edit self, question: Str, choices: [Choice]) {
+  // Whatever the keys are, nothing is picked but a choice whose name holds what was typed.
+  claim if old @picked is none and @picked is some(index) { is_named_by(choices[index], @typed) }
+
   shown = narrow(choices, @typed)
   ui.intercept_keys(event => {
     match event {
