@@ -23,6 +23,7 @@
 10. I never get positions for an order in which a bend is gauged from one that isn't made yet.
 11. If the shop has a resolution, every X and R in a table is a multiple of it. Rules 1 to 5 hold of
     those figures.
+12. A menu never picks a tool or a bend whose name doesn't hold what I typed.
 
 ## Other rules
 - Bends are air bends, by DIN 6935, with the deduction taken at every angle. The inside radius is
@@ -79,9 +80,11 @@
 - `change` replaces the whole bend, so a lift that isn't retyped goes back to 0, and without `from`
   it's gauged from the edge again.
 - Commands and names can be typed in either case, on a line or in a menu. A tool's name is one word.
-- Typing in a menu narrows it, and Enter picks the marked line. A whole name marks that tool or
-  bend, whatever else is listed. Part of a name marks the best match, so in a shop with V80 and no
-  V8, typing V8 and Enter gives V80.
+- A menu lists just the choices whose name holds what's typed, unbroken. Spaces at either end don't
+  count, and accents do. A bend's angle, flange, side, `from` and lift are shown but never searched.
+- Enter picks a menu's marked line. With nothing listed, it picks nothing and the menu stays open. A
+  whole name marks that tool or bend, whatever else is listed. Part of a name marks the best match,
+  so in a shop with V80 and no V8, typing V8 and Enter gives V80.
 - Tables and the order's menu show `from B1` after the side. Tab completes `from`, then the name of
   any bend but the one that's being changed, and then `lift`.
 - The shop file may have one `resolution x MM r MM` line, anywhere in it, with two lengths above 0.

@@ -7,7 +7,7 @@ import extra/prompt
 import ./command { Mistake, Verb, bend_name }
 import ./completion
 import ./menu { Choice }
-import ./reach { BendNumber, Bends }
+import ./reach { Bend, BendNumber, Bends }
 import ./session { Session }
 
 // Fails with NoTerminal, before it has read anything, if the terminal can't be drawn on.
@@ -84,7 +84,7 @@ fn choose_name(question: Str, names: [Text]) -> Text? {
 fn choose_order(bends: Bends) -> List<Text>? {
   var left = bends.keys(), order = List<Text>()
   while not left.is_empty() {
-    choices = bend_choices(bends, left)
+    choices = left.map(number => bend_choice(number, bends[number]))
     index = if left.size == 1 { 0 } else { try menu.choose("Step {order.size + 1}", choices) }
     order.push(bend_name(left.remove(index)))
   }
@@ -92,13 +92,7 @@ fn choose_order(bends: Bends) -> List<Text>? {
   order
 }
 
-// Typing 1 in a menu matches B1 and B10 equally well, and the tie goes to the shorter label. So the
-// labels are padded, until only their names differ in length.
-fn bend_choices(bends: Bends, numbers: [BendNumber]) -> List<Choice> {
-  details = numbers.map(number => command.bend_arguments(bends[number]))
-  width = details.map(detail => detail.size).max() else 0
-  List.filled_by(numbers.size, at => {
-    name = bend_name(numbers[at])
-    Choice { name, label: "{name}: {details[at].pad_end(width)}" }
-  })
+fn bend_choice(number: BendNumber, bend: Bend) -> Choice {
+  name = bend_name(number)
+  Choice { name, label: "{name}: {command.bend_arguments(bend)}" }
 }

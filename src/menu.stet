@@ -1,5 +1,6 @@
-// A menu that ignores case. extra/prompt's looks the same and has the same keys, but it matches
-// case once a capital is typed, and may rank another name above the one that was typed in full.
+// A menu that searches names, in either case. extra/prompt's looks the same and has the same keys,
+// but it matches scattered letters anywhere in a label, minds case once a capital is typed, and may
+// rank another name above the one that was typed in full.
 import screen_io { ScreenIo }
 import terminal
 import unicode { name_key }
@@ -7,7 +8,7 @@ import extra/fuzzy
 import extra/term_ui as ui
 import extra/tui { Run, Style }
 
-// `label` is what's shown and searched, and `name` is what a typed line would call it.
+// `name` is what a typed line would call it. `label` starts with that, and is only shown.
 pub data Choice { name: Text, label: Text }
 
 const max_rows = 10
@@ -42,15 +43,17 @@ fn narrow(choices: [Choice], typed: Str) -> List<Size> {
     result.first() is some(first) and name_key(choices[first].name) == name_key(typed)
   }
 
-  // The key has no capitals, so the query ignores case, but it spells ß as ss. A label is only
+  // The key has no capitals, so the query ignores case, but it spells ß as ss. A name is only
   // folded to suit if it has to be, since its capitals tell the ranking where its words start.
   key = name_key(typed)
   query = fuzzy.query(key)
-  labels = choices.map(choice => {
-    if query.score(choice.label) is none { name_key(choice.label) } else { choice.label }
+  names = choices.map(choice => {
+    if query.score(choice.name) is none { name_key(choice.name) } else { choice.name }
   })
 
-  ranked = query.best_match_indexes(labels, labels.size)
+  // The query is only trusted to rank, since it also matches scattered letters and ignores accents.
+  ranked = query.best_match_indexes(names, names.size)
+    .filter(index => name_key(choices[index].name).contains(key))
   named = choices.find_where(choice => name_key(choice.name) == key) else return ranked
   [named] + ranked.filter(index => index != named)
 }
@@ -78,7 +81,10 @@ fn Menu.view(edit self, question: Str, choices: [Choice]) {
 
   ui.row(() => {
     ui.label("{question} ", style: Style { bold: true }, width: :fixed(question.size + 1))
-    if ui.text_input("typed", edit @typed, width: :fit) and shown.get(@row) is some(index) {
+
+    // `shown` is from before the field took its keys, so the pick isn't made from that.
+    is_entered = ui.text_input("typed", edit @typed, width: :fit)
+    if is_entered and narrow(choices, @typed).get(@row) is some(index) {
       @picked = index
       finish(question, choices[index].label)
     }
@@ -96,7 +102,7 @@ fn Menu.view(edit self, question: Str, choices: [Choice]) {
     takes_focus: false,
     height: :at_most(max_rows),
     row => {
-      draw_choice(choices[shown[row]].label, @typed, is_marked: row == @row)
+      draw_choice(choices[shown[row]], @typed, is_marked: row == @row)
     },
   )
 }
@@ -113,11 +119,11 @@ fn finish(question: Str, answer: Str) {
 }
 
 // Underlines the letters that matched.
-fn draw_choice(label: Str, typed: Str, is_marked: Bool) {
+fn draw_choice(choice: Choice, typed: Str, is_marked: Bool) {
   style = if is_marked { Style { color: :cyan } } else { Style {} }
-  matched = fuzzy.query(name_key(typed)).match_offsets(label)
+  matched = fuzzy.query(name_key(typed)).match_offsets(choice.name)
   var runs = List<Run>(), offset = 0
-  for letter in unicode.graphemes(label) {
+  for letter in unicode.graphemes(choice.label) {
     is_match = matched.has(offset)
     runs.push(Run { text: letter, style: Style { ..style, bold: is_match, underline: is_match } })
     offset += letter.size

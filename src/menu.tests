@@ -6,18 +6,20 @@ fn shown(names: [Str], typed: Str) -> List<Text> {
 expect shown(["V80", "v8", "V16"], "") == ["V80", "v8", "V16"]
 expect shown(["V80", "v8", "V16"], " V8 ") == ["v8", "V80"]
 
-test "a whole name comes first, though the search ignores accents" {
-  expect shown(["E1", "É1"], "é1") == ["É1", "E1"]
-  expect shown(["É1", "E1"], "e1") == ["E1", "É1"]
+test "an accent counts, whether it's one character or two" {
+  expect shown(["E1", "É1"], each("é1", "e\u{301}1")) == ["É1"]
+  expect shown(["É1", "E\u{301}12", "E1"], "e1") == ["E1"]
 }
 
 test "part of a name is found in any case" {
   expect shown(["V8", "Straße"], each("straß", "STRAß", "STRASS")) == ["Straße"]
 }
 
-test "the initials of a name's words rank it first, in any case" {
-  expect shown(["Gun", "GooseNeck"], each("gn", "GN")) == ["GooseNeck", "Gun"]
+test "the start of one of a name's words ranks it first, in any case" {
+  expect shown(["Zone", "GooseNeck"], each("ne", "NE")) == ["GooseNeck", "Zone"]
 }
+
+expect shown(["Gun", "GooseNeck"], each("gn", "GN", "goose neck")) == []
 
 // Every word of one letter up to `longest`. Lists of the same size give their words in one order.
 fn words_of(letters: [Str], longest: Size) -> List<Text> {
