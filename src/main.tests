@@ -658,6 +658,53 @@ test "a shop file with a bad resolution, or a second one, can't be used" with sc
   })
 }
 
+test "a lone CR ends a comment in a job" with scenarios {
+  job = "{job_start}# thicker\rthickness 3\nbend 90 50 outside\n"
+  with_shop(one_of_each, () => {
+    expect run_command("shop.txt", input: job) == CommandResult {
+      stdout: start_answers + """
+        Still needed: bend.
+        3 mm sheet, punch P88, die V16
+        step  bend  angle  flange (mm)  side     lift (mm)  X (µm)  R (µm)
+           1  B1       90           50  outside          0   47176  101500
+
+        """,
+    }
+  })
+}
+
+test "a lone CR counts as a line, and so does CR LF" with scenarios {
+  job = "# job 12\rthickness 2\r\npunch P88\rdie V16\nbend 90 50 outside\r\r"
+    + "thickness 3,0\rbend 90 60 outside\r"
+  with_shop(one_of_each, () => {
+    expect run_command("shop.txt", input: job) == CommandResult {
+      exit_code: 1,
+      stdout: start_answers + first_table,
+      stderr: "line 7: the thickness must be 0.001 to 1000000 mm, with up to 3 decimals, not \"3,0\"\n",
+    }
+  })
+}
+
+test "a lone CR ends a comment in the shop file" with scenarios {
+  job = "{job_start}bend 90 56 outside\nbend 90 50 outside lift -1\n"
+  with_shop("{one_of_each}\n# steps\rresolution x 1 r 0.3\n", () => {
+    expect run_command("shop.txt", input: job) == CommandResult {
+      exit_code: 1,
+      stdout: start_answers + """
+        2 mm sheet, punch P88, die V16
+        step  bend  angle  flange (mm)  side     lift (mm)  X (µm)  R (µm)
+           1  B1       90           56  outside          0   54000  101100
+        2 mm sheet, punch P88, die V16
+        step  bend  angle  flange (mm)  side     lift (mm)
+           1  B1       90           56  outside          0
+           2  B2       90           50  outside         -1
+        Refused: B2 needs R 99900 µm, below the die's shoulder at 100000 µm, once it's rounded.
+
+        """,
+    }
+  })
+}
+
 // The terminal's rows, without those that are blank.
 fn screen(console: HostProcess) -> Text {
   var pane = tui.Pane.new(80, 24, 0)
