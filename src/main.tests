@@ -705,6 +705,83 @@ test "a lone CR ends a comment in the shop file" with scenarios {
   })
 }
 
+table Ending | text: Str {
+  lf         | "\n"
+  cr         | "\r"
+  cr_lf      | "\r\n"
+}
+
+// Ends the lines with each of the endings in turn.
+fn with_endings(lines: [Str], endings: [Ending]) -> Text {
+  var text = ""
+  for index, line in lines {
+    ending = endings[index % endings.size]
+
+    // After a CR, an empty line's LF would only be the other half of that ending.
+    joins_up = line.is_empty() and ending is :lf and text.ends_with("\r")
+    text.add("{line}{if joins_up { "\r\n" } else { ending.text }}")
+  }
+
+  text
+}
+
+table JobLine | text: Str {
+  blank       | ""
+  comment     | "# thicker"
+  sheet       | "thickness 3"
+  punch       | "punch P88"
+  die         | "die V16"
+  bend        | "bend 90 50 outside"
+  too_long    | "bend 90 700 outside"
+  remove      | "remove B1"
+  new         | "new"
+}
+
+table ShopLine | text: Str {
+  blank        | ""
+  comment      | "# steps"
+  resolution   | "resolution x 1 r 0.3"
+  die          | "die V8 angle 88 opening 8 height 80"
+}
+
+test "the kind of line ending changes no answer, in a job or in the shop file" (
+  extra_lines: [ShopLine; 3],
+  job_lines: List<JobLine>,
+  endings: [Ending; 7],
+) with scenarios {
+  listing = extra_lines.map(line => line.text) + one_of_each.lines()
+  job = job_start.lines() + job_lines.map(line => line.text) + ["tools", "oops"]
+  with_shop(with_endings(listing, [:lf]), () => {
+    plain = run_command("shop.txt", input: with_endings(job, [:lf]))
+    scenarios.write_file("shop.txt", with_endings(listing, endings))
+    expect run_command("shop.txt", input: with_endings(job, endings)) == plain
+  })
+}
+
+test "a line is answered as soon as it ends, even if its CR and LF come apart" with scenarios {
+  (ending, rest) = each(("\n", ""), ("\r", ""), ("\r\n", ""), ("\r", "\n"))
+  in_shop(() => {
+    process = start_command("shop.txt")
+    process.type_text("thickness 2{ending}")
+    expect becomes_true(1s, () => process.stdout() == "Still needed: punch, die, bend.\n")
+    process.type_text("{rest}die V99{ending}")
+    expect process.wait_for_exit(1s) == 1
+    expect process.stderr().starts_with("line 2: ")
+  })
+}
+
+test "a byte order mark is dropped from the start of a job, and nowhere else" with scenarios {
+  ending = each(Ending.all).text
+  in_shop(() => {
+    expect run_command("shop.txt", input: "\u{feff}thickness 2{ending}\u{feff}show{ending}")
+      == CommandResult {
+        exit_code: 1,
+        stdout: "Still needed: punch, die, bend.\n",
+        stderr: "line 2: \"\u{feff}show\" isn't a command. Type help for the list\n",
+      }
+  })
+}
+
 // The terminal's rows, without those that are blank.
 fn screen(console: HostProcess) -> Text {
   var pane = tui.Pane.new(80, 24, 0)
@@ -759,6 +836,16 @@ test "pasted lines run one by one, as far as a mistake" with scenarios {
 }
 
 fn pasted(lines: Str) -> Text { "\u{1b}[200~{lines.replace("\n", "\r")}\u{1b}[201~\r" }
+
+test "the kind of line ending changes nothing in a paste" with scenarios {
+  lines: [Str] = ["# thicker", "thickness 3", "", "show all", "die V8"]
+  paste = "\u{1b}[200~{with_endings(lines, [each(Ending.all), each(Ending.all)])}\u{1b}[201~\r"
+  in_shop(() => {
+    console = open_console()
+    press(console, paste, "error: expected show\nEverything after line 4 was skipped.\nbackgauge>")
+    expect console.stdout() == "Still needed: punch, die, bend.\n"
+  })
+}
 
 // `io.print_error` lets colour codes through, and this one would hide all that's printed after it.
 test "a pasted colour code doesn't reach the screen in an error" with scenarios {
