@@ -24,6 +24,7 @@
 11. If the shop has a resolution, every X and R in a table is a multiple of it. Rules 1 to 5 hold of
     those figures.
 12. A menu never picks a tool or a bend whose name doesn't hold what I typed.
+13. The kind of line ending changes no answer.
 
 ## Other rules
 - Bends are air bends, by DIN 6935, with the deduction taken at every angle. The inside radius is
@@ -90,6 +91,8 @@
 - The shop file may have one `resolution x MM r MM` line, anywhere in it, with two lengths above 0.
   A bad or a second one is an error that gives its line number. `tools` ends with the resolution, if
   there is one.
+- In piped input and in the shop file, LF, CR LF and a lone CR each end one line, and count as one
+  in line numbers.
 - A line that starts with # is skipped, in the shop file and at the console.
 - A number, on a line or in the shop file, is digits with at most one point, and perhaps a sign in
   front. One with an exponent, such as 4e2, is a bad number.

@@ -10,6 +10,7 @@ import system
 import terminal { NoTerminal }
 import ./command { Mistake }
 import ./keyboard
+import ./lines { LineReader }
 import ./session { Session }
 import ./setup { Setup }
 import ./shop
@@ -39,13 +40,13 @@ Options is cli.Cli { shop as "SHOP" }
 
 // Answers each line of standard input. Returns false if it stopped at a mistake.
 fn read_lines(edit session: Session, stops_at_mistake: Bool) -> Bool {
-  var input = io.stdin(), line_number = 0
+  var input = LineReader.new(io.stdin()), line_number = 0
   while not session.has_quit {
     invariant not stops_at_mistake or ends_whole_or_empty() or not has_all_or_nothing(session.setup)
 
     line = input.read_line() else break
     line_number += 1
-    reply = session.answer(line.utf8_lossy()) catch Mistake(mistake) {
+    reply = session.answer(line) catch Mistake(mistake) {
       io.print_error("line {line_number}: {printf.replace_control_chars(mistake.message)}")
       if stops_at_mistake { return false }
       continue

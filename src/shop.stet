@@ -1,5 +1,6 @@
 // The shop's machine and tools, and the file that lists them.
 import unicode { name_key }
+import ./lines
 import ./units { Angle, Length, Millimetres, Offset }
 
 // Both ends can be reached.
@@ -56,7 +57,7 @@ type Listing {
 
 pub fn parse(text: Str) -> Shop {
   var listing = Listing {}
-  for index, line in text.trim_prefix("\u{feff}").lines() {
+  for index, line in lines.with_lf(text.trim_prefix("\u{feff}")).lines() {
     listing.add(line) catch e {
       message = match e {
         BadShop(bad) => bad.message

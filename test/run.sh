@@ -25,6 +25,19 @@ code=0
 [ "$code" = 2 ]
 grep -q '^backgauge: ' errors
 
+# Far more input than one read takes. A comment of 10 MB spans many reads, and with 3 bytes to each
+# line after it, some read ends between a CR and its LF.
+code=0
+{
+  head -c 10000000 /dev/zero | tr '\0' '#'
+  printf '\r'
+  yes "$(printf '#\r')" | head -n 200000
+  printf 'oops\r'
+} > lines
+"$PROGRAM" shop.txt < lines 2> errors || code=$?
+[ "$code" = 1 ]
+grep -q '^line 200002: "oops" ' errors
+
 # Far more bends than any part has. The whole setup is printed after each.
 { tooling; yes 'bend 90 50 outside' | head -n 500; } | "$PROGRAM" shop.txt > out
 tail -n 1 out | grep -q '^ 500  B500 .* 48003  101000$'
