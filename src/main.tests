@@ -658,6 +658,22 @@ test "a shop file with a bad resolution, or a second one, can't be used" with sc
   })
 }
 
+test "a shop file with an X resolution above 1 mm can't be used" with scenarios {
+  step = each("10", "1.001")
+  with_resolution("x {step} r 0.5", () => {
+    problem = "the X resolution must be 0.001 to 1 mm, with up to 3 decimals, not \"{step}\""
+    expect run_command("shop.txt", input: "thickness 2\n")
+      == CommandResult { exit_code: 2, stderr: "backgauge: in the shop file, line 4: {problem}\n" }
+  })
+}
+
+test "X's resolution may be just 1 mm, and R's may be more" with scenarios {
+  with_resolution("x 1 r 10", () => {
+    expect run_command("shop.txt", input: "{job_start}bend 90 56 outside\n").stdout
+      .ends_with(" 54000  100000\n")
+  })
+}
+
 test "a lone CR ends a comment in a job" with scenarios {
   job = "{job_start}# thicker\rthickness 3\nbend 90 50 outside\n"
   with_shop(one_of_each, () => {
