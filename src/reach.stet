@@ -55,6 +55,9 @@ pub fn setting(gauge: Gauge, exact: Position) -> Position {
     none => result == exact
   }
 
+  // Whatever the shop file says, rounding never moves X by more than half a millimetre.
+  claim -0.5 <= result.x - exact.x <= 0.5
+
   step = gauge.resolution else return exact
   Position { x: nearest_multiple(exact.x, step.x), r: nearest_multiple(exact.r, step.r) }
 }
