@@ -89,8 +89,8 @@
 - Tables and the order's menu show `from B1` after the side. Tab completes `from`, then the name of
   any bend but the one that's being changed, and then `lift`.
 - The shop file may have one `resolution x MM r MM` line, anywhere in it, with two lengths above 0.
-  A bad or a second one is an error that gives its line number. `tools` ends with the resolution, if
-  there is one.
+  X's is at most 1 mm, and R's has no limit of its own. A bad or a second line is an error that
+  gives its line number. `tools` ends with the resolution, if there is one.
 - In piped input and in the shop file, LF, CR LF and a lone CR each end one line, and count as one
   in line numbers.
 - A line that starts with # is skipped, in the shop file and at the console.

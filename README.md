@@ -55,10 +55,11 @@ If your gauge is set in steps, say so in one line, anywhere in the shop file:
 
     resolution x 0.01 r 0.5
 
-Both numbers are needed, and each is a length above 0, in millimetres. The table then gives each X
-and R to the nearest multiple of its resolution, still in micrometres, so B3 above shows X 49390.
-Multiples count from 0, a figure that's exactly halfway goes up, and R is rounded once, after the
-lift is added. What you typed is shown as you typed it, and `tools` ends with the resolution.
+Both numbers are needed, and each is a length above 0, in millimetres. X's can be at most 1 mm. The
+table then gives each X and R to the nearest multiple of its resolution, still in micrometres, so B3
+above shows X 49390. Multiples count from 0, a figure that's exactly halfway goes up, and R is
+rounded once, after the lift is added. What you typed is shown as you typed it, and `tools` ends
+with the resolution.
 
 A bend that's refused without the line is refused in the same words, with its exact figures. A bend
 is also refused if rounding would take it outside the travel, below the die's shoulder, or to an X
@@ -118,6 +119,7 @@ rest on three jobs that are only tested:
 **With a resolution**
 - Every X and R in a table is a multiple of its resolution. It's the one nearest to the exact
   figure, or the upper one from halfway. With no resolution, it's the exact figure.
+- Rounding never moves X by more than half a millimetre.
 - An outside and an inside dimension that match still give the same X.
 - A bend is refused if either its exact or its rounded position is past a limit. If the exact one
   is, the reason has the exact figures.

@@ -648,7 +648,7 @@ test "a shop file with a bad resolution, or a second one, can't be used" with sc
   (steps, message) = each(
     (
       "x 0 r 0.5",
-      "line 4: the resolution must be 0.001 to 1000000 mm, with up to 3 decimals, not \"0\"",
+      "line 4: the X resolution must be 0.001 to 1 mm, with up to 3 decimals, not \"0\"",
     ),
     ("x 0.01 r 0.5\nresolution x 0.01 r 0.5", "line 5: the resolution is listed twice"),
   )

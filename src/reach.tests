@@ -181,8 +181,8 @@ test "rounding may not take a flange off the shoulder" {
   gauge = stepped_shop(0.1, 1).gauge
   expect refusal(bend_of(11.346), gauge: gauge) == :once_rounded(:flange_too_short(9.3, 9.317))
   expect refusal(bend_of(11.347), gauge: gauge) is none
-  expect refusal(bend_of(50), gauge: stepped_shop(1_000_000, 1).gauge)
-    == :once_rounded(:flange_too_short(0, 9.317))
+  expect refusal(bend_of(11.496), gauge: stepped_shop(1, 1).gauge)
+    == :once_rounded(:flange_too_short(9, 9.317))
 }
 
 test "a bend that's refused at its exact figures keeps that reason, however they round" {

@@ -2,7 +2,7 @@
 import ./geometry { Flange, Tooling }
 import ./reach { Bend, BendNumber }
 import ./shop { Resolution, Shop }
-import ./units { Angle, Length, Offset }
+import ./units { Angle, Length, Offset, XStep }
 
 pub const shop_file: [u8] = embed "../examples/shop.txt"
 
@@ -11,7 +11,7 @@ pub fn sample_shop() -> Shop {
 }
 
 // The example shop, with a gauge that's set in these steps.
-pub fn stepped_shop(x: Length, r: Length) -> Shop {
+pub fn stepped_shop(x: XStep, r: Length) -> Shop {
   var machine = sample_shop()
   machine.gauge.resolution = Resolution { x, r }
   machine

@@ -32,7 +32,7 @@ table ModelSteps | shop_line: Str            | x: Int | r: Int {
   exact          | ""                        | 1      | 1
   usual          | "resolution x 0.01 r 0.5" | 10     | 500
   uneven         | "resolution x 0.9 r 0.3"  | 900    | 300
-  coarse         | "resolution x 9 r 28"     | 9000   | 28_000
+  coarse         | "resolution x 1 r 28"     | 1000   | 28_000
 }
 
 table ModelAngle | degrees: Int {
@@ -46,6 +46,7 @@ table ModelAngle | degrees: Int {
 // The flanges and lifts lie on both sides of each limit.
 table ModelFlange | typed: Str     | length: Int | is_inside: Bool {
   stub            | "5 inside"     | 5000        | true
+  barely_enough   | "11.4 outside" | 11_400      | false
   narrow          | "14 outside"   | 14_000      | false
   usual           | "50 outside"   | 50_000      | false
   matching        | "48 inside"    | 48_000      | true

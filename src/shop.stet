@@ -1,13 +1,13 @@
 // The shop's machine and tools, and the file that lists them.
 import unicode { name_key }
 import ./lines
-import ./units { Angle, Length, Millimetres, Offset }
+import ./units { Angle, Length, Millimetres, Offset, XStep }
 
 // Both ends can be reached.
 pub data Travel { low: Offset, high: Offset } where low <= high
 
 // The gauge can only be set to multiples of these.
-pub data Resolution { x: Length, r: Length }
+pub data Resolution { x: XStep, r: Length }
 
 pub data Gauge { x: Travel, r: Travel, resolution: Resolution? = none }
 
@@ -89,10 +89,7 @@ fn Listing.add(edit self, line: Str) {
     }
     ["resolution", "x", x, "r", r] => {
       if @resolution is not none { fail BadShop { message: "the resolution is listed twice" } }
-      @resolution = Resolution {
-        x: units.parse_length("resolution", x),
-        r: units.parse_length("resolution", r),
-      }
+      @resolution = Resolution { x: units.parse_x_step(x), r: units.parse_length("resolution", r) }
     }
     ["punch", name, "angle", angle, "radius", radius] => add_tool(edit @punches, name, Punch {
       name,

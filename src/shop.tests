@@ -59,8 +59,19 @@ test "a resolution has both its numbers, and is only given once" {
 
 test "a resolution is written like any other length" {
   word = each("0", "-0.5", "0.0005", "1e1", "1000000.001", "fine")
-  expect problem(each("resolution x {word} r 1", "resolution x 1 r {word}"))
+  expect problem("resolution x {word} r 1")
+    == "line 1: the X resolution must be 0.001 to 1 mm, with up to 3 decimals, not \"{word}\""
+  expect problem("resolution x 1 r {word}")
     == "line 1: the resolution must be 0.001 to 1000000 mm, with up to 3 decimals, not \"{word}\""
+}
+
+test "a resolution is taken just when its X is at most 1 mm" (x: Length, r: Length) {
+  expect problem("resolution x {x} r {r}\n{gauge_line}{punch_line}{die_line}")
+    == if x <= 1 {
+      "none"
+    } else {
+      "line 1: the X resolution must be 0.001 to 1 mm, with up to 3 decimals, not \"{x}\""
+    }
 }
 
 test "a tool is found by its whole name, in either case" {

@@ -8,6 +8,9 @@ pub type Degrees = Decimal(2)
 pub type Length = Millimetres where 0 < it <= 1_000_000
 pub type Offset = Millimetres where -1_000_000 <= it <= 1_000_000
 
+// The gauge's resolution in X. A larger one is likely to have been meant in micrometres.
+pub type XStep = Length where it <= 1
+
 // The angle between two legs, where 180 would be flat.
 pub type Angle = Degrees where 0 < it < 180
 
@@ -34,6 +37,16 @@ pub fn parse_offset(name: Str, word: Str) -> Offset {
   }
 
   fail BadNumber { name, word, expected: "-1000000 to 1000000 mm, with up to 3 decimals" }
+}
+
+pub fn parse_x_step(word: Str) -> XStep {
+  claim if succeeds { spells_length(word, result) }
+
+  if read_number<Millimetres>(word) is some(number) and XStep.of(number) is some(step) {
+    return step
+  }
+
+  fail BadNumber { name: "X resolution", word, expected: "0.001 to 1 mm, with up to 3 decimals" }
 }
 
 pub fn parse_angle(word: Str) -> Angle {
