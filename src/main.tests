@@ -232,6 +232,47 @@ test "a pipe exits with 0 just when its setup has every part or none" with scena
   })
 }
 
+test "new doesn't hide a part that's refused, and the next part is still answered" with scenarios {
+  job = "{job_start}bend 90 700 outside\nnew\n{job_start}bend 90 50 outside\n"
+  with_shop(one_of_each, () => {
+    expect run_command("shop.txt", input: job) == CommandResult {
+      exit_code: 1,
+      stdout: start_answers
+        + """
+          2 mm sheet, punch P88, die V16
+          step  bend  angle  flange (mm)  side     lift (mm)
+             1  B1       90          700  outside          0
+          Refused: B1 needs X 698003 µm, outside the travel of 5000 to 600000 µm.
+          Still needed: thickness, punch, die, bend.
+
+          """
+        + start_answers
+        + first_table,
+      stderr: "line 5: the part that ends here is refused\n",
+    }
+  })
+}
+
+test "new doesn't hide a part that has no die, and an empty part doesn't count" with scenarios {
+  job = "new\nthickness 2\npunch P88\nbend 90 50 outside\nnew\nquit\n"
+  with_shop(one_of_each, () => {
+    expect run_command("shop.txt", input: job) == CommandResult {
+      exit_code: 1,
+      stdout: """
+        Still needed: thickness, punch, die, bend.
+        Still needed: punch, die, bend.
+        Still needed: die, bend.
+        step  bend  angle  flange (mm)  side     lift (mm)
+           1  B1       90           50  outside          0
+        Still needed: die.
+        Still needed: thickness, punch, die, bend.
+
+        """,
+      stderr: "line 5: the part that ends here is half made\n",
+    }
+  })
+}
+
 test "a bend that was removed is no part of a piped setup" with scenarios {
   in_shop(() => {
     expect run_command("shop.txt", input: "bend 90 50 outside\nremove B1\n").exit_code == 0
@@ -896,6 +937,19 @@ test "a half-made setup at a terminal exits with 0" with scenarios {
     expect becomes_true(1s, () => screen(console).contains("Still needed: punch, die, bend."))
     if each(true, false) { console.type_text("quit\r") } else { console.close_input() }
     expect console.wait_for_exit(1s) == 0
+  })
+}
+
+test "at a terminal, new forgets a part that's refused or half made" with scenarios {
+  // The offer to edit is declined with Ctrl-C. A plain terminal makes no offer.
+  (arguments, decline) = each(("shop.txt", "\u{3}"), ("TERM=dumb shop.txt", ""))
+  in_shop(() => {
+    console = start_command(arguments, has_terminal: true)
+    console.type_text("thickness 2\rnew\r{tooling_lines}bend 90 700 outside\r".replace("\n", "\r"))
+    expect becomes_true(1s, () => screen(console).contains("Refused: B1"))
+    console.type_text("{decline}new\rquit\r")
+    expect console.wait_for_exit(1s) == 0
+    expect not console.terminal_output().contains("ends here")
   })
 }
 
