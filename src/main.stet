@@ -11,8 +11,7 @@ import terminal { NoTerminal }
 import ./command { Mistake }
 import ./keyboard
 import ./lines { LineReader }
-import ./session { Session }
-import ./setup { Setup }
+import ./session { Session, is_sound }
 import ./shop
 
 // Nothing is printed but the answer to the latest line, apart from the prompts and the usage.
@@ -42,7 +41,7 @@ Options is cli.Cli { shop as "SHOP" }
 fn read_lines(edit session: Session, stops_at_mistake: Bool) -> Bool {
   var input = LineReader.new(io.stdin()), line_number = 0
   while not session.has_quit {
-    invariant not stops_at_mistake or ends_whole_or_empty() or not has_all_or_nothing(session.setup)
+    invariant not stops_at_mistake or last_part_is_sound() or not is_sound(session)
 
     line = input.read_line() else break
     line_number += 1
@@ -89,21 +88,17 @@ fn main() -> u8 {
   if is_clean and session.first_refused() is none { 0 } else { 1 }
 }
 
-// Piped input is never a success after a mistake, or on a half-made setup.
+// Piped input is never a success after a mistake, or if any part in it ended refused or half made.
 spec fn may_count_as_success() -> Bool {
   Terminal.is_terminal(:input) returned true
-    or (Session.answer never failed and ends_whole_or_empty())
+    or (Session.answer never failed and new_ended_no_failed_part() and last_part_is_sound())
 }
 
-// The last line that was answered left the setup with all four of its parts, or with none.
-spec fn ends_whole_or_empty() -> Bool {
+spec fn new_ended_no_failed_part() -> Bool {
+  every Session.answer(after_it, _) returned _ { after_it.failed_parts.is_empty() }
+}
+
+spec fn last_part_is_sound() -> Bool {
   Session.answer never called
-    or (last Session.answer(after_it, _) returned _ and has_all_or_nothing(after_it.setup))
-}
-
-spec fn has_all_or_nothing(setup: Setup) -> Bool {
-  has_bend = setup.bends.size > 0
-  (setup.thickness is not none) == has_bend
-    and (setup.punch is not none) == has_bend
-    and (setup.die is not none) == has_bend
+    or (last Session.answer(after_it, _) returned _ and is_sound(after_it))
 }

@@ -273,6 +273,51 @@ test "new doesn't hide a part that has no die, and an empty part doesn't count" 
   })
 }
 
+table Part | job: Str                            | fault: Str? {
+  empty    | ""                                  | none
+  emptied  | "bend 90 700 outside\nremove B1\n"  | none
+  good     | "bend 90 50 outside\ndie V16\npunch P88\nthickness 2\n" | none
+  mended   | "bend 90 700 outside\ndie V16\npunch P88\nthickness 2\nflange B1 70 outside\n" | none
+  too_long | "bend 90 700 outside\ndie V16\npunch P88\nthickness 2\n" | "refused"
+  spoilt   | "bend 90 50 outside\ndie V16\npunch P88\nthickness 2\nthickness 20\n# done\n" | "refused"
+  no_die   | "bend 90 700 outside\npunch P88\nthickness 2\ntools\n" | "half made"
+  no_bend  | "die V16\npunch P88\nthickness 2\n" | "half made"
+}
+
+type Parts = List<Part> where it.size <= 6
+
+test "a pipe exits with 0 just when no part fails, and reports each one that new ends" (
+  ended: Parts,
+  final: Part,
+  quits: Bool,
+) with scenarios {
+  var job = "", errors = ""
+  for index, part in ended {
+    job.add(part.job + if index % 2 == 0 { "new\n" } else { " NEW \n" })
+    if part.fault is some(fault) {
+      errors.add("line {job.count("\n")}: the part that ends here is {fault}\n")
+    }
+  }
+
+  job.add(final.job + if quits { "quit\nnew\n" } else { "" })
+  with_shop(one_of_each, () => {
+    // Each part is answered as it would be in a job of its own.
+    alone = ended.map(part => "{part.job}new\n") + [Text(final.job)]
+    expect run_command("shop.txt", input: job) == CommandResult {
+      exit_code: if errors.is_empty() and final.fault is none { 0 } else { 1 },
+      stdout: alone.map(lines => run_command("shop.txt", input: lines).stdout).join(""),
+      stderr: errors,
+    }
+  })
+}
+
+test "a new with a mistake in it ends no part" with scenarios {
+  in_shop(() => {
+    expect run_lines("new part\n")
+      == CommandResult { exit_code: 1, stdout: start_answers, stderr: "line 4: expected new\n" }
+  })
+}
+
 test "a bend that was removed is no part of a piped setup" with scenarios {
   in_shop(() => {
     expect run_command("shop.txt", input: "bend 90 50 outside\nremove B1\n").exit_code == 0

@@ -7,9 +7,16 @@ import ./setup {
 }
 import ./shop { Shop }
 
+// Why a part can't be made as it stands.
+pub table Fault | words: Str {
+  refused       | "refused"
+  half_made     | "half made"
+}
+
 pub type Session {
   pub readonly shop: Shop,
   pub readonly setup: Setup = Setup.new(),
+  pub readonly failed_parts: List<Fault> = [],  // One for each part that `new` ended with a fault.
   pub readonly has_quit: Bool = false,
 }
 
@@ -69,7 +76,14 @@ spec fn is_outcome(before: Session, typed: Command, after: Session) -> Bool {
   keeps_names = now.next_number == was.next_number
   keeps_bends = keeps_names and identical(now.bends, was.bends)
 
-  after.has_quit == (before.has_quit or typed is :quit) and match typed {
+  counts_parts = if typed is :new and not is_sound(before) {
+    after.failed_parts
+      == before.failed_parts + [if is_refused(before) { Fault.refused } else { Fault.half_made }]
+  } else {
+    after.failed_parts == before.failed_parts
+  }
+
+  counts_parts and after.has_quit == (before.has_quit or typed is :quit) and match typed {
     :thickness(thickness) =>
       keeps_bends and (now.thickness, now.punch, now.die) == (some(thickness), was.punch, was.die)
     :punch(name) => keeps_bends
@@ -92,6 +106,24 @@ spec fn is_outcome(before: Session, typed: Command, after: Session) -> Bool {
     :new => now == Setup.new()
     :show | :tools | :help | :quit => keeps_tooling and keeps_bends
   }
+}
+
+// The part is empty, or else it's finished and every bend can be reached.
+pub spec fn is_sound(session: Session) -> Bool {
+  has_all_or_nothing(session.setup) and not is_refused(session)
+}
+
+spec fn has_all_or_nothing(part: Setup) -> Bool {
+  has_bend = part.bends.size > 0
+  (part.thickness is not none) == has_bend
+    and (part.punch is not none) == has_bend
+    and (part.die is not none) == has_bend
+}
+
+spec fn is_refused(session: Session) -> Bool {
+  tooling = session.setup.tooling() else return false
+  bends = session.setup.bends
+  not every number, _ in bends { can_reach(session.shop.gauge, tooling, bends, number) }
 }
 
 // Every edit, and `show`, is answered with the setup as it is afterward. No other answer depends on
@@ -144,7 +176,10 @@ fn Session.run(edit self, typed: Command) -> Text {
     :order(order) => @setup.reorder(order) catch BadOrder(_) {
       fail Mistake { message: "an order has to name every bend once" }
     }
-    :new => @setup = Setup.new()
+    :new => {
+      if @fault() is some(fault) { @failed_parts.push(fault) }
+      @setup = Setup.new()
+    }
     :show => {}
     :tools => return report.tools(@shop)
     :help => return report.help()
@@ -189,6 +224,15 @@ pub fn Session.first_refused(self) -> BendNumber? {
 
   :refused(obstacles) = try @plan() else return none
   obstacles.key_at(0)
+}
+
+// Returns none if the part is empty, or has its positions.
+pub fn Session.fault(self) -> Fault? {
+  claim (result is none) == is_sound(self)
+  claim (result is some(:refused)) == is_refused(self)
+
+  if @setup.is_half_made() { return :half_made }
+  if @first_refused() is none { none } else { :refused }
 }
 
 fn Session.describe(self) -> Text {
