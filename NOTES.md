@@ -18,8 +18,8 @@
 6. Reordering never loses, repeats or alters a bend.
 7. Adding, changing or removing a bend leaves the others alone.
 8. A whole name picks the same tool in a menu as on a line.
-9. Piped input never gives me positions after a mistake, and never exits with 0 on a half-made
-   setup.
+9. Piped input never gives me positions after a mistake, and exits with 0 only if no part in it
+   ended refused or half made.
 10. I never get positions for an order in which a bend is gauged from one that isn't made yet.
 11. If the shop has a resolution, every X and R in a table is a multiple of it. Rules 1 to 5 hold of
     those figures.
@@ -63,9 +63,12 @@
   it, such as an unknown tool, is reported on standard error and dropped.
 - Input that isn't from a terminal stops at its first mistake, with exit code 1. A refused setup
   isn't a mistake. Someone at a terminal carries on after one, even if it can't be drawn on.
-- When such input ends, or reaches `quit`, a setup is half made if it holds a thickness, a tool or a
-  bend, but is still missing something. One that holds none of those exits with 0, and so does a
-  half-made one at a terminal.
+- A part ends at `new`, at `quit` or with the input. It's half made if it holds a thickness, a tool
+  or a bend, but is still missing something. One that holds none of those isn't a failure, and nor
+  is one that was mended before it ended.
+- In piped input, a `new` that ends a refused or a half-made part is reported on standard error,
+  with its line number. That isn't a mistake, so later lines are carried out. At a terminal, `new`
+  reports nothing, and the exit code is 1 only if the last part is refused.
 - A paste at a terminal stops at a mistake, or at a menu that's left with no choice. If the terminal
   doesn't mark pastes, its lines count as typed one by one.
 - Each refused bend gets one reason, and the tools' limits come before the gauge's. It's the first

@@ -46,8 +46,13 @@ commands.
 
 At a terminal, Tab completes names, `punch`, `die` or `order` alone opens a menu, and a refused bend
 is offered for editing. Lines can also be piped in, and then they stop at the first mistake. The
-exit code is 1 if the last setup was refused, or if piped input had a mistake or left the setup half
-made. It's 2 if the shop file, the input or the output can't be used.
+exit code is 1 if the last setup was refused, or if piped input had a mistake or ended any part
+refused or half made. It's 2 if the shop file, the input or the output can't be used.
+
+A piped job can have several parts, with `new` between them. One that fails doesn't stop the rest,
+and standard error says where it ends:
+
+    line 5: the part that ends here is refused
 
 ## The gauge's resolution
 
@@ -155,9 +160,9 @@ rest on three jobs that are only tested:
 - An `order` line gives just the order that it names. It never loses, repeats or alters a bend.
 - A line with a mistake in it changes nothing.
 - Piped input stops at its first mistake: no later line is carried out or answered.
-- Piped input never exits with 0 after a mistake, or if its last setup is half made, with some of
-  its thickness, punch, die and bends but not all. That a refused setup exits with 1, and a good job
-  with 0, is only tested.
+- Piped input never exits with 0 after a mistake, or if any part in it ends refused or half made,
+  with some of its thickness, punch, die and bends but not all. That such a job exits with 1, and a
+  good one with 0, is only tested, and so is the message at `new`.
 
 ## What's only tested
 

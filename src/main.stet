@@ -1,7 +1,7 @@
 // backgauge SHOP
 //
-// Exits with 1 if the last setup was refused, or if piped input had a mistake in it or left the
-// setup half made. Exits with 2 if the shop file, the input or the output can't be used.
+// Exits with 1 if the last setup was refused, or if piped input had a mistake in it or ended any
+// part refused or half made. Exits with 2 if the shop file, the input or the output can't be used.
 import cli
 import io
 import printf
@@ -37,18 +37,24 @@ data Options {
 
 Options is cli.Cli { shop as "SHOP" }
 
-// Answers each line of standard input. Returns false if it stopped at a mistake.
-fn read_lines(edit session: Session, stops_at_mistake: Bool) -> Bool {
+// Answers each line of standard input. Returns false if it stopped at a mistake, as a pipe does.
+fn read_lines(edit session: Session, is_piped: Bool) -> Bool {
   var input = LineReader.new(io.stdin()), line_number = 0
   while not session.has_quit {
-    invariant not stops_at_mistake or last_part_is_sound() or not is_sound(session)
+    invariant not is_piped or last_part_is_sound() or not is_sound(session)
+    invariant not is_piped or new_ended_no_failed_part() or not session.failed_parts.is_empty()
 
     line = input.read_line() else break
     line_number += 1
+    failed_before = session.failed_parts.size
     reply = session.answer(line) catch Mistake(mistake) {
       io.print_error("line {line_number}: {printf.replace_control_chars(mistake.message)}")
-      if stops_at_mistake { return false }
+      if is_piped { return false }
       continue
+    }
+
+    if is_piped and session.failed_parts.get(failed_before) is some(fault) {
+      io.print_error("line {line_number}: the part that ends here is {fault.words}")
     }
 
     io.write_stdout(reply)
@@ -57,21 +63,21 @@ fn read_lines(edit session: Session, stops_at_mistake: Bool) -> Bool {
   true
 }
 
-// Returns false if piped input had a mistake or left the setup half made. Someone at a terminal has
-// already seen either.
+// Returns whether it was a success. At a terminal, that's unless the last setup is refused, since
+// the operator has already seen any mistake, and chose to leave any other part as it was.
 fn converse(edit session: Session) -> Bool {
   claim if succeeds and result { may_count_as_success() }
 
   if not Terminal.is_terminal(:input) {
-    return read_lines(edit session, stops_at_mistake: true) and not session.setup.is_half_made()
+    return read_lines(edit session, is_piped: true)
+      and session.failed_parts.is_empty()
+      and session.fault() is none
   }
 
   io.print_error("Backgauge setup. Type lengths in mm, or help for the commands.")
-  keyboard.run(edit session) catch NoTerminal(_) {
-    _ = read_lines(edit session, stops_at_mistake: false)
-  }
+  keyboard.run(edit session) catch NoTerminal(_) { _ = read_lines(edit session, is_piped: false) }
 
-  true
+  session.first_refused() is none
 }
 
 fn report_error(message: Str) -> u8 { io.report(2, "backgauge: {system.unquoted_line(message)}") }
@@ -84,8 +90,8 @@ fn main() -> u8 {
   machine = shop.parse(listing) catch e { return report_error("in the shop file, {e.message}") }
 
   var session = Session.new(machine)
-  is_clean = converse(edit session) catch e { return report_error("{e}") }
-  if is_clean and session.first_refused() is none { 0 } else { 1 }
+  is_success = converse(edit session) catch e { return report_error("{e}") }
+  if is_success { 0 } else { 1 }
 }
 
 // Piped input is never a success after a mistake, or if any part in it ended refused or half made.

@@ -223,12 +223,10 @@ test "a pipe exits with 0 just when its setup has every part or none" with scena
   ]
   (job, given) = (parts.join(""), parts.count(part => not part.is_empty()))
   with_shop(one_of_each, () => {
-    for ending in ["", "tools\n", "quit\nnew\n"] {
+    for ending in ["", "tools\n", "new\n", "quit\nnew\n"] {
       expect run_command("shop.txt", input: job + ending).exit_code
         == if given is 0 | 4 { 0 } else { 1 }
     }
-
-    expect run_command("shop.txt", input: "{job}new\n").exit_code == 0
   })
 }
 
