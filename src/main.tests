@@ -758,6 +758,14 @@ test "X's resolution may be just 1 mm, and R's may be more" with scenarios {
   })
 }
 
+test "a misspelt resolution line is told that there is such a line" with scenarios {
+  with_shop("{one_of_each}\nresolutoin x 0.1 r 1\n", () => {
+    problem = "expected a gauge, a resolution, a punch or a die"
+    expect run_command("shop.txt", input: "thickness 2\n")
+      == CommandResult { exit_code: 2, stderr: "backgauge: in the shop file, line 4: {problem}\n" }
+  })
+}
+
 test "a lone CR ends a comment in a job" with scenarios {
   job = "{job_start}# thicker\rthickness 3\nbend 90 50 outside\n"
   with_shop(one_of_each, () => {
