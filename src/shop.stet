@@ -47,6 +47,14 @@ fn is_same_name(a: Str, b: Str) -> Bool { name_key(a) == name_key(b) }
 
 pub data BadShop { message: Text }
 
+// The kinds of line that the file can have. A line starts with the name of its kind.
+table LineKind | arguments: Str {
+  gauge        | "x MM to MM r MM to MM"
+  resolution   | "x MM r MM"
+  punch        | "NAME angle DEGREES radius MM"
+  die          | "NAME angle DEGREES opening MM height MM"
+}
+
 // The lines of the file that have been read so far. Tools are keyed by `unicode.name_key`.
 type Listing {
   gauge: Gauge? = none,
@@ -79,24 +87,26 @@ pub fn parse(text: Str) -> Shop {
 }
 
 fn Listing.add(edit self, line: Str) {
-  if line.trim().starts_with("#") { return }
+  words = line.words().list()
+  first = words.first() else return
+  if first.starts_with("#") { return }
 
-  match line.words().list() {
-    [] => {}
-    ["gauge", "x", x_low, "to", x_high, "r", r_low, "to", r_high] => {
+  kind = LineKind.from_name(first) else return expected("a gauge, a punch or a die")
+  match (kind, words[1..]) {
+    (:gauge, ["x", x_low, "to", x_high, "r", r_low, "to", r_high]) => {
       if @gauge is not none { fail BadShop { message: "the gauge is listed twice" } }
       @gauge = Gauge { x: parse_travel(x_low, x_high), r: parse_travel(r_low, r_high) }
     }
-    ["resolution", "x", x, "r", r] => {
+    (:resolution, ["x", x, "r", r]) => {
       if @resolution is not none { fail BadShop { message: "the resolution is listed twice" } }
       @resolution = Resolution { x: units.parse_x_step(x), r: units.parse_length("resolution", r) }
     }
-    ["punch", name, "angle", angle, "radius", radius] => add_tool(edit @punches, name, Punch {
+    (:punch, [name, "angle", angle, "radius", radius]) => add_tool(edit @punches, name, Punch {
       name,
       angle: units.parse_angle(angle),
       radius: units.parse_length("radius", radius),
     })
-    ["die", name, "angle", angle, "opening", opening, "height", height] => {
+    (:die, [name, "angle", angle, "opening", opening, "height", height]) => {
       add_tool(edit @dies, name, Die {
         name,
         angle: units.parse_angle(angle),
@@ -104,11 +114,7 @@ fn Listing.add(edit self, line: Str) {
         height: units.parse_length("height", height),
       })
     }
-    ["gauge", ..] => expected("gauge x MM to MM r MM to MM")
-    ["resolution", ..] => expected("resolution x MM r MM")
-    ["punch", ..] => expected("punch NAME angle DEGREES radius MM")
-    ["die", ..] => expected("die NAME angle DEGREES opening MM height MM")
-    else => expected("a gauge, a punch or a die")
+    else => expected("{kind.name} {kind.arguments}")
   }
 }
 

@@ -104,6 +104,22 @@ test "a mistake is reported with its line" {
     == "line 1: the name has a control character in it"
 }
 
+test "a line of no known kind is told of every kind that there is" {
+  kind = each(LineKind.all)
+  typo = kind.name[..each(1..kind.name.size)]
+  expect problem("{typo} {kind.arguments}").contains(" a {kind.name}")
+}
+
+test "a line that's cut short is told its whole form" {
+  form = each(
+    "gauge x MM to MM r MM to MM",
+    "resolution x MM r MM",
+    "punch NAME angle DEGREES radius MM",
+    "die NAME angle DEGREES opening MM height MM",
+  )
+  expect problem(form.cut(' ').0) == "line 1: expected {form}"
+}
+
 test "a damaged file is read or refused, with no panic" (position: u16, new_byte: u8?) {
   var damaged = copy shop_file
   index = Int(position) % damaged.size
