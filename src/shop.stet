@@ -91,7 +91,7 @@ fn Listing.add(edit self, line: Str) {
   first = words.first() else return
   if first.starts_with("#") { return }
 
-  kind = LineKind.from_name(first) else return expected("a gauge, a punch or a die")
+  kind = LineKind.from_name(first) else return expected("a gauge, a resolution, a punch or a die")
   match (kind, words[1..]) {
     (:gauge, ["x", x_low, "to", x_high, "r", r_low, "to", r_high]) => {
       if @gauge is not none { fail BadShop { message: "the gauge is listed twice" } }

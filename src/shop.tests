@@ -97,7 +97,7 @@ test "a mistake is reported with its line" {
   expect problem("gauge x 9 to 5 r 0 to 1") == "line 1: the travel from 9 to 5 is backwards"
   expect problem("punch P radius 1 angle 88")
     == "line 1: expected punch NAME angle DEGREES radius MM"
-  expect problem("press brake") == "line 1: expected a gauge, a punch or a die"
+  expect problem("press brake") == "line 1: expected a gauge, a resolution, a punch or a die"
   expect problem("die V angle 88 opening 0 height 1")
     == `line 1: the opening must be 0.001 to 1000000 mm, with up to 3 decimals, not "0"`
   expect problem("punch \u{1b}[2J angle 88 radius 1")
