@@ -1,12 +1,7 @@
 # Notes
 
 ## Open questions about the spec
-- **Should a bend be refused if only its rounding takes it past a limit?** The nearest multiple of
-  the resolution can be outside the travel, below the die's shoulder or too short an X for the
-  tools, though the exact figure isn't. With a die 100.2 mm high and `r 1`, an R of 100.45 would be
-  shown as 100. The ticket doesn't say, and rules 2 to 4 forbid that position, so the bend is
-  refused, as SPEC.md has it. The other way is to give the next multiple inside the limit, which
-  could be almost a whole step from the drawing.
+None.
 
 ## Rules that must always hold
 1. An outside dimension and the inside dimension that matches it give the same X, on a web too.
@@ -57,7 +52,8 @@
   shortest outside flange at 90 degrees is 11.314 mm. With `from`, the shortest X is longer by the
   outer radius, so that the earlier bend's curve doesn't rest on the shoulder.
 - With a resolution, a bend has to be within every limit both at its exact figures and at its
-  rounded ones. So rounding never lets in a bend that would be refused without it.
+  rounded ones. So rounding never lets in a bend that would be refused without it, and a bend that
+  rounds past a limit is refused, and not moved to the next multiple inside it.
 - Tonnage and collisions aren't checked.
 - A refused edit is kept, so that a setup can be mended over several lines. A line with a mistake in
   it, such as an unknown tool, is reported on standard error and dropped.

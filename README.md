@@ -101,6 +101,18 @@ used with `from`, since the console doesn't know the finger's shape. A negative 
 finger on the earlier bend's curve, and a positive one can miss that point if the bend is sharper
 than 90 degrees.
 
+## Other limits
+
+- **A lift or rounding can put R above the sheet, or on an earlier bend's curve,** with no warning.
+  With `r 1`, a 0.5 mm sheet on a die 100.3 mm high gets R 101000, and its top is at 100800.
+- **The console can't tell if another bend lies between the edge and this one.** It gives X as if
+  the sheet lay flat all the way to the edge.
+- **The shortest flange has no margin.** One that's accepted may only just reach the die's shoulder.
+- **`change` drops a `from` that isn't retyped,** and the bend is then gauged from the edge.
+  `flange` keeps it.
+- **A paste that the terminal doesn't mark goes on past a mistake,** and can lose lines at the offer
+  to edit. Pipe a job in if you need it to stop.
+
 ## What's proved
 
 These hold for every line and every setup, as long as the program doesn't stop with a panic. They

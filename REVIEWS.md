@@ -1,5 +1,8 @@
 # Reviews
 
+The owner has settled every question below. NOTES.md has the rules as they are now, and README.md
+has the limits.
+
 ## 2027-01-07, at 246f105: no bug found
 
 What I tried, on the built program:
