@@ -45,9 +45,10 @@ has a `from`. A lift moves the finger up or down from the middle of that edge. `
 commands.
 
 At a terminal, Tab completes names, `punch`, `die` or `order` alone opens a menu, and a refused bend
-is offered for editing. Lines can also be piped in, and then they stop at the first mistake. The
-exit code is 1 if the last setup was refused, or if piped input had a mistake or ended any part
-refused or half made. It's 2 if the shop file, the input or the output can't be used.
+is offered for editing. Typing in a menu lists just the names that hold what you typed. Lines can
+also be piped in, and then they stop at the first mistake. The exit code is 1 if the last setup was
+refused, or if piped input had a mistake or ended any part refused or half made. It's 2 if the shop
+file, the input or the output can't be used.
 
 A piped job can have several parts, with `new` between them. One that fails doesn't stop the rest,
 and standard error says where it ends:
@@ -121,7 +122,7 @@ rest on three jobs that are only tested:
 - Working out a bend's curve. That decides how much the bend takes off X, and whether it fits the
   die.
 - Getting each line to the setup as it was typed, and each answer to the screen as a table or in
-  words. That includes what's picked in a menu.
+  words. That includes where a line ends, and turning a menu's pick into a line.
 
 **X and R, before they're rounded to a resolution**
 - An outside and an inside dimension give the same X just when they match. Up to 90 degrees, that
@@ -164,6 +165,8 @@ rest on three jobs that are only tested:
 - No bend is ever left starting at itself, or at one that isn't there.
 - A length or an angle in a command can only have digits, a point and a sign in it.
 - A `punch` or `die` line picks a tool by its whole name, in either case.
+- A menu lists, and Enter picks, only a choice whose name holds what's typed, unbroken, in either
+  case. That it lists every such choice is only tested.
 - When a whole name is typed in a menu, in either case, the choice with that name is ranked first.
 - A `flange` line changes no other bend's X, and no R, and keeps the bend's `from`.
 - `change` replaces the whole bend in its place. `change`, `bend` and `remove` leave the other
@@ -188,7 +191,8 @@ rest on three jobs that are only tested:
   combination of a few sheets, tools, angles, flanges, lifts and resolutions, with and without
   `from`.
 - Reading the shop file, the `tools` and `help` lists, the error messages and the other exit codes.
-- Completion, menus, pasting and the offer to edit, on a simulated terminal.
+- That LF, CR LF and a lone CR give the same answers, on generated jobs and shop files.
+- Completion, the rest of the menus, pasting and the offer to edit, on a simulated terminal.
 
 That the floating-point results are in range is checked on every call, and the program stops if one
 isn't.
