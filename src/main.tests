@@ -6,25 +6,46 @@ import ./command { bend_arguments }
 import ./reach { Bend, BendNumber }
 import ./samples { shop_file }
 
-const small_shop = """
-  gauge x 20 to 40.5 r 51 to 55
-  punch P angle 88 radius 0.8
-  die V angle 88 opening 16 height 50
+// Runs the scene on a machine whose shop.txt holds the listing.
+fn with_shop(listing: [u8], scene: fn()) {
+  scenarios.run(main, autostart: false, files: [("shop.txt", listing)], scene)
+}
+
+// The shop of examples/shop.txt, for a test that needs a choice of tools.
+fn in_example_shop(scene: fn()) { with_shop(shop_file, scene) }
+
+const one_of_each = """
+  gauge x 5 to 600 r 60 to 250
+  punch P88 angle 88 radius 0.8
+  die V16 angle 88 opening 16 height 100
   """
 
-fn in_shop(scene: fn()) { with_shop(shop_file, scene) }
+// The three lines that a job starts with. The usual punch is the one in `one_of_each`.
+fn job_start(punch: Str = "P88") -> Text { "thickness 2\npunch {punch}\ndie V16\n" }
 
-fn with_shop(listing: [u8], scene: fn()) {
-  files: [(Str, [u8])] = [
-    ("shop.txt", listing),
-    ("small.txt", small_shop),
-    ("bad.txt", "\npunch P"),
-  ]
-  scenarios.run(main, autostart: false, files: files, scene)
+const start_answers =
+  "Still needed: punch, die, bend.\nStill needed: die, bend.\nStill needed: bend.\n"
+
+// The answer to `bend 90 FLANGE outside`, straight after `job_start()`.
+fn first_table(flange: Str, x: Str) -> Text {
+  """
+    2 mm sheet, punch P88, die V16
+    step  bend  angle  flange (mm)  side     lift (mm)  X (µm)  R (µm)
+       1  B1       90  {flange.pad_start(11)}  outside          0  {x.pad_start(6)}  101000
+
+    """
+}
+
+// Pipes in `job_start()`, and then the lines.
+fn run_lines(lines: Str) -> CommandResult { run_command("shop.txt", input: job_start() + lines) }
+
+// How a run ends if the shop file has this problem.
+fn shop_error(problem: Str) -> CommandResult {
+  CommandResult { exit_code: 2, stderr: "backgauge: in the shop file, {problem}\n" }
 }
 
 test "the shop's tools are listed" with scenarios {
-  in_shop(() => {
+  in_example_shop(() => {
     expect run_command("shop.txt", input: "tools") == CommandResult {
       stdout: """
         punch      angle  radius (mm)
@@ -47,23 +68,17 @@ test "the shop's tools are listed" with scenarios {
 }
 
 test "the console doesn't start without a good shop file" with scenarios {
-  in_shop(() => {
+  with_shop("\npunch P", () => {
     expect run_command("").exit_code == 2
     expect run_command("x")
       == CommandResult { exit_code: 2, stderr: "backgauge: \"x\": no such file or folder\n" }
-    expect run_command("bad.txt") == CommandResult {
-      exit_code: 2,
-      stderr: "backgauge: in the shop file, line 2: expected punch NAME angle DEGREES radius MM\n",
-    }
+    expect run_command("shop.txt")
+      == shop_error("line 2: expected punch NAME angle DEGREES radius MM")
   })
 }
 
-const tooling_lines = "thickness 2\npunch P88-R0.8\ndie V16\n"
-
-fn run_lines(lines: Str) -> CommandResult { run_command("shop.txt", input: tooling_lines + lines) }
-
 test "the exit code says whether the last setup was refused" with scenarios {
-  in_shop(() => {
+  with_shop(one_of_each, () => {
     expect run_command("shop.txt") == CommandResult {}
     expect run_lines("bend 90 700 outside").exit_code == 1
     expect run_lines("bend 90 700 outside\nflange B1 70 outside").exit_code == 0
@@ -72,12 +87,17 @@ test "the exit code says whether the last setup was refused" with scenarios {
 }
 
 test "the travel is that of the shop in the file" with scenarios {
-  in_shop(() => {
+  listing = """
+    gauge x 20 to 40.5 r 51 to 55
+    punch P angle 88 radius 0.8
+    die V angle 88 opening 16 height 50
+    """
+  with_shop(listing, () => {
     reachable = "thickness 2\npunch P\ndie V\nbend 90 42.497 outside lift 4\n"
-    expect run_command("small.txt", input: reachable).stdout.ends_with(" 40500   55000\n")
+    expect run_command("shop.txt", input: reachable).stdout.ends_with(" 40500   55000\n")
 
     too_far = "{reachable}bend 90 42.498 outside\nbend 90 30 outside lift 4.001\n"
-    result = run_command("small.txt", input: too_far)
+    result = run_command("shop.txt", input: too_far)
     expect result.exit_code == 1
     expect result.stdout.lines().last_items(2) == [
       "Refused: B2 needs X 40501 µm, outside the travel of 20000 to 40500 µm.",
@@ -87,7 +107,7 @@ test "the travel is that of the shop in the file" with scenarios {
 }
 
 test "the first mistake is reported with its line, and no other is" with scenarios {
-  in_shop(() => {
+  with_shop(one_of_each, () => {
     expect run_lines("\nthickness\nbend 90 50 outside\noops\n") == CommandResult {
       exit_code: 1,
       stdout: start_answers,
@@ -97,49 +117,31 @@ test "the first mistake is reported with its line, and no other is" with scenari
 }
 
 test "a line may end in CR LF" with scenarios {
-  in_shop(() => {
+  with_shop(one_of_each, () => {
     expect run_lines("bend 90 50 outside\r\n").stdout.ends_with("48003  101000\n")
   })
 }
 
 test "a mistake ends the console though the pipe is still open" with scenarios {
-  in_shop(() => {
+  in_example_shop(() => {
     process = start_command("shop.txt")
     process.type_text("die V99\n")
     expect process.wait_for_exit(1s) == 1
   })
 }
 
-const one_of_each = """
-  gauge x 5 to 600 r 60 to 250
-  punch P88 angle 88 radius 0.8
-  die V16 angle 88 opening 16 height 100
-  """
-
-const job_start = "thickness 2\npunch P88\ndie V16\n"
-
-const start_answers =
-  "Still needed: punch, die, bend.\nStill needed: die, bend.\nStill needed: bend.\n"
-
-const first_table = """
-  2 mm sheet, punch P88, die V16
-  step  bend  angle  flange (mm)  side     lift (mm)  X (µm)  R (µm)
-     1  B1       90           50  outside          0   48003  101000
-
-  """
-
 test "a number with an exponent is a mistake" with scenarios {
   with_shop(one_of_each, () => {
-    expect run_command("shop.txt", input: "{job_start}bend 90 4e2 outside\n") == CommandResult {
+    expect run_command("shop.txt", input: "{job_start()}bend 90 4e2 outside\n") == CommandResult {
       exit_code: 1,
       stdout: start_answers,
       stderr: "line 4: the flange must be 0.001 to 1000000 mm, with up to 3 decimals, not \"4e2\"\n",
     }
 
-    job = "{job_start}bend 90 50 outside\nchange B1 9E1 60 outside\nshow\n"
+    job = "{job_start()}bend 90 50 outside\nchange B1 9E1 60 outside\nshow\n"
     expect run_command("shop.txt", input: job) == CommandResult {
       exit_code: 1,
-      stdout: start_answers + first_table,
+      stdout: start_answers + first_table("50", x: "48003"),
       stderr: "line 5: the angle must be 0.01 to 179.99 degrees, with up to 2 decimals, not \"9E1\"\n",
     }
   })
@@ -148,8 +150,7 @@ test "a number with an exponent is a mistake" with scenarios {
 test "a shop file with an exponent in it can't be used" with scenarios {
   with_shop(one_of_each.replace("600", "6e2"), () => {
     problem = `the travel must be -1000000 to 1000000 mm, with up to 3 decimals, not "6e2"`
-    expect run_command("shop.txt", input: "tools\n")
-      == CommandResult { exit_code: 2, stderr: "backgauge: in the shop file, line 1: {problem}\n" }
+    expect run_command("shop.txt", input: "tools\n") == shop_error("line 1: {problem}")
   })
 }
 
@@ -169,10 +170,10 @@ test "a number may have a sign, spare zeros, or a point at either end" with scen
 
 test "piped input stops at its first mistake" with scenarios {
   with_shop(one_of_each, () => {
-    job = "{job_start}bend 90 50 outside\nthickness 3,0\nbend 90 60 outside\n"
+    job = "{job_start()}bend 90 50 outside\nthickness 3,0\nbend 90 60 outside\n"
     expect run_command("shop.txt", input: job) == CommandResult {
       exit_code: 1,
-      stdout: start_answers + first_table,
+      stdout: start_answers + first_table("50", x: "48003"),
       stderr: "line 5: the thickness must be 0.001 to 1000000 mm, with up to 3 decimals, not \"3,0\"\n",
     }
   })
@@ -180,7 +181,7 @@ test "piped input stops at its first mistake" with scenarios {
 
 test "piped input goes on past a refusal, which a later line can mend" with scenarios {
   with_shop(one_of_each, () => {
-    job = "{job_start}bend 90 700 outside\nflange B1 70 outside\nnew\n"
+    job = "{job_start()}bend 90 700 outside\nflange B1 70 outside\nnew\n"
     expect run_command("shop.txt", input: job) == CommandResult {
       stdout: start_answers + """
         2 mm sheet, punch P88, die V16
@@ -231,7 +232,7 @@ test "a pipe exits with 0 just when its setup has every part or none" with scena
 }
 
 test "new doesn't hide a part that's refused, and the next part is still answered" with scenarios {
-  job = "{job_start}bend 90 700 outside\nnew\n{job_start}bend 90 50 outside\n"
+  job = "{job_start()}bend 90 700 outside\nnew\n{job_start()}bend 90 50 outside\n"
   with_shop(one_of_each, () => {
     expect run_command("shop.txt", input: job) == CommandResult {
       exit_code: 1,
@@ -245,7 +246,7 @@ test "new doesn't hide a part that's refused, and the next part is still answere
 
           """
         + start_answers
-        + first_table,
+        + first_table("50", x: "48003"),
       stderr: "line 5: the part that ends here is refused\n",
     }
   })
@@ -310,21 +311,21 @@ test "a pipe exits with 0 just when no part fails, and reports each one that new
 }
 
 test "a new with a mistake in it ends no part" with scenarios {
-  in_shop(() => {
+  with_shop(one_of_each, () => {
     expect run_lines("new part\n")
       == CommandResult { exit_code: 1, stdout: start_answers, stderr: "line 4: expected new\n" }
   })
 }
 
 test "a bend that was removed is no part of a piped setup" with scenarios {
-  in_shop(() => {
+  with_shop(one_of_each, () => {
     expect run_command("shop.txt", input: "bend 90 50 outside\nremove B1\n").exit_code == 0
     expect run_lines("bend 90 50 outside\nremove B1\n").exit_code == 1
   })
 }
 
 test "stray bytes are a mistake, and never reach the screen" with scenarios {
-  in_shop(() => {
+  in_example_shop(() => {
     expect run_command("shop.txt", input: concat(["remove \u{1b}[2J", [0xff]])) == CommandResult {
       exit_code: 1,
       stderr: "line 1: a bend has a name such as B1, not \"\u{fffd}[2J\u{fffd}\"\n",
@@ -333,7 +334,7 @@ test "stray bytes are a mistake, and never reach the screen" with scenarios {
 }
 
 test "each line is answered before the next is read" with scenarios {
-  in_shop(() => {
+  in_example_shop(() => {
     process = start_command("shop.txt")
     process.type_text("thickness 2\n")
     expect becomes_true(1s, () => process.stdout() == "Still needed: punch, die, bend.\n")
@@ -342,14 +343,9 @@ test "each line is answered before the next is read" with scenarios {
   })
 }
 
-const lip_job = job_start + "bend 90 30 outside\n"
+const lip_job = job_start() + "bend 90 30 outside\n"
 
-const lip_answers = start_answers + """
-  2 mm sheet, punch P88, die V16
-  step  bend  angle  flange (mm)  side     lift (mm)  X (µm)  R (µm)
-     1  B1       90           30  outside          0   28003  101000
-
-  """
+const lip_answers = start_answers + first_table("30", x: "28003")
 
 test "a channel's web has the same X from either side, whatever the first flange is"
     with scenarios {
@@ -576,7 +572,7 @@ fn with_resolution(steps: Str, scene: fn()) {
 }
 
 test "X and R are given to the gauge's resolution" with scenarios {
-  job = job_start + """
+  job = job_start() + """
     bend 90 50 outside
     bend 135 50 outside lift 2.3
 
@@ -598,7 +594,7 @@ test "X and R are given to the gauge's resolution" with scenarios {
 }
 
 test "a figure that's halfway goes up, and R is rounded after its lift" with scenarios {
-  job = job_start + """
+  job = job_start() + """
     bend 90 50.047 outside lift 0.5
     bend 90 50.046 outside lift 0.499
 
@@ -620,7 +616,7 @@ test "a figure that's halfway goes up, and R is rounded after its lift" with sce
 }
 
 test "a web has the same rounded X from either side" with scenarios {
-  job = job_start + """
+  job = job_start() + """
     bend 90 30 outside
     bend 90 96 inside from B1
     flange B2 100 outside
@@ -647,7 +643,7 @@ test "a web has the same rounded X from either side" with scenarios {
 }
 
 test "with a resolution, a refusal keeps its exact figures" with scenarios {
-  job = job_start + """
+  job = job_start() + """
     bend 90 700 outside
     flange B1 70 outside
     bend 90 50 outside lift -5.123
@@ -692,7 +688,7 @@ test "multiples count from 0, and not from the start of the travel" with scenari
     punch P88 angle 88 radius 0.8
     die V16 angle 88 opening 16 height 100
     """
-  job = "tools\n{job_start}bend 90 50.02 outside\n"
+  job = "tools\n{job_start()}bend 90 50.02 outside\n"
   with_shop(listing, () => {
     expect run_command("shop.txt", input: job) == CommandResult {
       stdout: tool_lists + """
@@ -711,7 +707,7 @@ test "multiples count from 0, and not from the start of the travel" with scenari
 }
 
 test "a shop with no resolution gets exact figures, and no line about it" with scenarios {
-  job = "tools\n{job_start}bend 135 50 outside lift 2.3\n"
+  job = "tools\n{job_start()}bend 135 50 outside lift 2.3\n"
   with_shop(one_of_each, () => {
     expect run_command("shop.txt", input: job) == CommandResult {
       stdout: tool_lists + """
@@ -737,8 +733,7 @@ test "a shop file with a bad resolution, or a second one, can't be used" with sc
     ("x 0.01 r 0.5\nresolution x 0.01 r 0.5", "line 5: the resolution is listed twice"),
   )
   with_resolution(steps, () => {
-    expect run_command("shop.txt", input: "thickness 2\n")
-      == CommandResult { exit_code: 2, stderr: "backgauge: in the shop file, {message}\n" }
+    expect run_command("shop.txt", input: "thickness 2\n") == shop_error(message)
   })
 }
 
@@ -746,14 +741,13 @@ test "a shop file with an X resolution above 1 mm can't be used" with scenarios 
   step = each("10", "1.001")
   with_resolution("x {step} r 0.5", () => {
     problem = "the X resolution must be 0.001 to 1 mm, with up to 3 decimals, not \"{step}\""
-    expect run_command("shop.txt", input: "thickness 2\n")
-      == CommandResult { exit_code: 2, stderr: "backgauge: in the shop file, line 4: {problem}\n" }
+    expect run_command("shop.txt", input: "thickness 2\n") == shop_error("line 4: {problem}")
   })
 }
 
 test "X's resolution may be just 1 mm, and R's may be more" with scenarios {
   with_resolution("x 1 r 10", () => {
-    expect run_command("shop.txt", input: "{job_start}bend 90 56 outside\n").stdout
+    expect run_command("shop.txt", input: "{job_start()}bend 90 56 outside\n").stdout
       .ends_with(" 54000  100000\n")
   })
 }
@@ -761,13 +755,12 @@ test "X's resolution may be just 1 mm, and R's may be more" with scenarios {
 test "a misspelt resolution line is told that there is such a line" with scenarios {
   with_shop("{one_of_each}\nresolutoin x 0.1 r 1\n", () => {
     problem = "expected a gauge, a resolution, a punch or a die"
-    expect run_command("shop.txt", input: "thickness 2\n")
-      == CommandResult { exit_code: 2, stderr: "backgauge: in the shop file, line 4: {problem}\n" }
+    expect run_command("shop.txt", input: "thickness 2\n") == shop_error("line 4: {problem}")
   })
 }
 
 test "a lone CR ends a comment in a job" with scenarios {
-  job = "{job_start}# thicker\rthickness 3\nbend 90 50 outside\n"
+  job = "{job_start()}# thicker\rthickness 3\nbend 90 50 outside\n"
   with_shop(one_of_each, () => {
     expect run_command("shop.txt", input: job) == CommandResult {
       stdout: start_answers + """
@@ -787,14 +780,14 @@ test "a lone CR counts as a line, and so does CR LF" with scenarios {
   with_shop(one_of_each, () => {
     expect run_command("shop.txt", input: job) == CommandResult {
       exit_code: 1,
-      stdout: start_answers + first_table,
+      stdout: start_answers + first_table("50", x: "48003"),
       stderr: "line 7: the thickness must be 0.001 to 1000000 mm, with up to 3 decimals, not \"3,0\"\n",
     }
   })
 }
 
 test "a lone CR ends a comment in the shop file" with scenarios {
-  job = "{job_start}bend 90 56 outside\nbend 90 50 outside lift -1\n"
+  job = "{job_start()}bend 90 56 outside\nbend 90 50 outside lift -1\n"
   with_shop("{one_of_each}\n# steps\rresolution x 1 r 0.3\n", () => {
     expect run_command("shop.txt", input: job) == CommandResult {
       exit_code: 1,
@@ -858,7 +851,7 @@ test "the kind of line ending changes no answer, in a job or in the shop file" (
   endings: [Ending; 7],
 ) with scenarios {
   listing = extra_lines.map(line => line.text) + one_of_each.lines()
-  job = job_start.lines() + job_lines.map(line => line.text) + ["tools", "oops"]
+  job = job_start().lines() + job_lines.map(line => line.text) + ["tools", "oops"]
   with_shop(with_endings(listing, [:lf]), () => {
     plain = run_command("shop.txt", input: with_endings(job, [:lf]))
     scenarios.write_file("shop.txt", with_endings(listing, endings))
@@ -868,7 +861,7 @@ test "the kind of line ending changes no answer, in a job or in the shop file" (
 
 test "a line is answered as soon as it ends, even if its CR and LF come apart" with scenarios {
   (ending, rest) = each(("\n", ""), ("\r", ""), ("\r\n", ""), ("\r", "\n"))
-  in_shop(() => {
+  in_example_shop(() => {
     process = start_command("shop.txt")
     process.type_text("thickness 2{ending}")
     expect becomes_true(1s, () => process.stdout() == "Still needed: punch, die, bend.\n")
@@ -880,7 +873,7 @@ test "a line is answered as soon as it ends, even if its CR and LF come apart" w
 
 test "a byte order mark is dropped from the start of a job, and nowhere else" with scenarios {
   ending = each(Ending.all).text
-  in_shop(() => {
+  in_example_shop(() => {
     expect run_command("shop.txt", input: "\u{feff}thickness 2{ending}\u{feff}show{ending}")
       == CommandResult {
         exit_code: 1,
@@ -916,7 +909,7 @@ fn open_console(lines: Str = "") -> HostProcess {
 }
 
 test "Tab completes a tool's name" with scenarios {
-  in_shop(() => {
+  in_example_shop(() => {
     console = open_console()
     press(console, "punch go\t", "backgauge> punch Gooseneck")
     press(console, "\r", "Still needed: thickness, die, bend.\nbackgauge>")
@@ -924,8 +917,8 @@ test "Tab completes a tool's name" with scenarios {
 }
 
 test "a typo or Ctrl-C loses only the line, and Ctrl-D leaves" with scenarios {
-  in_shop(() => {
-    console = open_console(tooling_lines)
+  with_shop(one_of_each, () => {
+    console = open_console(job_start())
     press(console, "die\u{3}", "\nbackgauge>")
     press(console, "thickness\r", "error: expected thickness MM\nbackgauge>")
     press(console, "bend 90 50 outside\r", "48003  101000\nbackgauge>")
@@ -935,20 +928,21 @@ test "a typo or Ctrl-C loses only the line, and Ctrl-D leaves" with scenarios {
 }
 
 test "pasted lines run one by one, as far as a mistake" with scenarios {
-  in_shop(() => {
+  in_example_shop(() => {
     console = open_console()
-    paste = pasted("thickness 2\ndie V8\nshow all\npunch Acute30")
+    paste = pasted("thickness 2\rdie V8\rshow all\rpunch Acute30")
     press(console, paste, "error: expected show\nEverything after line 3 was skipped.\nbackgauge>")
     press(console, "show\r", "Still needed: punch, bend.\nbackgauge>")
   })
 }
 
-fn pasted(lines: Str) -> Text { "\u{1b}[200~{lines.replace("\n", "\r")}\u{1b}[201~\r" }
+// The keys of a paste that the terminal marks, and then Enter.
+fn pasted(text: Str) -> Text { "\u{1b}[200~{text}\u{1b}[201~\r" }
 
 test "the kind of line ending changes nothing in a paste" with scenarios {
   lines: [Str] = ["# thicker", "thickness 3", "", "show all", "die V8"]
-  paste = "\u{1b}[200~{with_endings(lines, [each(Ending.all), each(Ending.all)])}\u{1b}[201~\r"
-  in_shop(() => {
+  paste = pasted(with_endings(lines, [each(Ending.all), each(Ending.all)]))
+  in_example_shop(() => {
     console = open_console()
     press(console, paste, "error: expected show\nEverything after line 4 was skipped.\nbackgauge>")
     expect console.stdout() == "Still needed: punch, die, bend.\n"
@@ -957,22 +951,22 @@ test "the kind of line ending changes nothing in a paste" with scenarios {
 
 // `io.print_error` lets colour codes through, and this one would hide all that's printed after it.
 test "a pasted colour code doesn't reach the screen in an error" with scenarios {
-  in_shop(() => {
+  in_example_shop(() => {
     console = open_console()
     press(console, pasted("remove \u{1b}[8m"), "not \"\u{fffd}[8m\"\nbackgauge>")
   })
 }
 
 test "a paste stops at quit, with no offer to edit" with scenarios {
-  in_shop(() => {
-    console = open_console(tooling_lines)
-    console.type_text(pasted("bend 90 700 outside\nquit\nremove B1"))
+  with_shop(one_of_each, () => {
+    console = open_console(job_start())
+    console.type_text(pasted("bend 90 700 outside\rquit\rremove B1"))
     expect console.wait_for_exit(1s) == 1
   })
 }
 
 test "a terminal that can't be drawn on gets plain lines, even after a mistake" with scenarios {
-  in_shop(() => {
+  in_example_shop(() => {
     console = start_command("TERM=dumb shop.txt", has_terminal: true)
     press(console, "thickness 2\r", "Still needed: punch, die, bend.")
     press(console, "oops\rdie V16\r", "Still needed: punch, bend.")
@@ -982,7 +976,7 @@ test "a terminal that can't be drawn on gets plain lines, even after a mistake" 
 }
 
 test "a half-made setup at a terminal exits with 0" with scenarios {
-  in_shop(() => {
+  in_example_shop(() => {
     console = start_command(each("shop.txt", "TERM=dumb shop.txt"), has_terminal: true)
     console.type_text("thickness 2\r")
     expect becomes_true(1s, () => screen(console).contains("Still needed: punch, die, bend."))
@@ -994,9 +988,9 @@ test "a half-made setup at a terminal exits with 0" with scenarios {
 test "at a terminal, new forgets a part that's refused or half made" with scenarios {
   // The offer to edit is declined with Ctrl-C. A plain terminal makes no offer.
   (arguments, decline) = each(("shop.txt", "\u{3}"), ("TERM=dumb shop.txt", ""))
-  in_shop(() => {
+  with_shop(one_of_each, () => {
     console = start_command(arguments, has_terminal: true)
-    console.type_text("thickness 2\rnew\r{tooling_lines}bend 90 700 outside\r".replace("\n", "\r"))
+    console.type_text("thickness 2\rnew\r{job_start()}bend 90 700 outside\r".replace("\n", "\r"))
     expect becomes_true(1s, () => screen(console).contains("Refused: B1"))
     console.type_text("{decline}new\rquit\r")
     expect console.wait_for_exit(1s) == 0
@@ -1008,8 +1002,8 @@ const three_bends = "bend 90 20 outside\nbend 90 30 outside\nbend 90 40 outside\
 const down = "\u{1b}[B"
 
 test "a menu picks a tool" with scenarios {
-  in_shop(() => {
-    console = open_console(tooling_lines + three_bends)
+  in_example_shop(() => {
+    console = open_console(job_start("P88-R0.8") + three_bends)
     press(console, "die\r", "V40")
     press(console, "v8\r", "\nbackgauge>")
     press(console, "punch\r", "Acute30")
@@ -1045,7 +1039,7 @@ test "typing V8 in the die's menu picks v8, and not V80" with scenarios {
 
 test "a menu finds a punch with caps lock on" with scenarios {
   (typed, picked) = each(("GOOSENECK", "Gooseneck"), ("P88-r3", "P88-R3"), ("GOO", "Gooseneck"))
-  in_shop(() => {
+  in_example_shop(() => {
     console = open_console()
     press(console, "punch\r", "Acute30")
     press(console, "{typed}\r", "Punch {picked}\nStill needed: thickness, die, bend.\nbackgauge>")
@@ -1053,8 +1047,8 @@ test "a menu finds a punch with caps lock on" with scenarios {
 }
 
 test "Enter picks no die for a name that the shop doesn't have" with scenarios {
-  in_shop(() => {
-    console = open_console("{tooling_lines}die V8\nbend 90 50 outside\n")
+  in_example_shop(() => {
+    console = open_console("{job_start("P88-R0.8")}die V8\nbend 90 50 outside\n")
     press(console, "die\r", "V40")
     press(console, "V6", "\nDie V6  0/4")
     press(console, "\r0", "\nDie V60  0/4")
@@ -1065,7 +1059,7 @@ test "Enter picks no die for a name that the shop doesn't have" with scenarios {
 
 test "the die's menu lists just the names that hold what's typed" with scenarios {
   (typed, listed) = each(("v16", "2/4\n> V16\n  V16-30"), ("-30", "1/4\n> V16-30"))
-  in_shop(() => {
+  in_example_shop(() => {
     console = open_console()
     press(console, "die\r", "V40")
     press(console, typed, "\nDie {typed}  {listed}")
@@ -1073,7 +1067,7 @@ test "the die's menu lists just the names that hold what's typed" with scenarios
 }
 
 test "the punch's menu finds the end of a name, but not scattered letters" with scenarios {
-  in_shop(() => {
+  in_example_shop(() => {
     console = open_console()
     press(console, "punch\r", "Acute30")
     press(console, "gsnk", "\nPunch gsnk  0/4")
@@ -1172,7 +1166,7 @@ test "a menu's arrows wrap, its pages don't, and typing goes back to the top" wi
 }
 
 test "Esc, Ctrl-C or Ctrl-D leaves a menu with nothing picked" with scenarios {
-  in_shop(() => {
+  in_example_shop(() => {
     console = open_console()
     press(console, "die\r", "V40")
     press(console, "v1", "Die v1  2/4\n> V16\n  V16-30")
@@ -1182,7 +1176,7 @@ test "Esc, Ctrl-C or Ctrl-D leaves a menu with nothing picked" with scenarios {
 }
 
 test "an Enter that's pressed before a menu is on the screen picks nothing" with scenarios {
-  in_shop(() => {
+  in_example_shop(() => {
     console = open_console()
     press(console, "die\r\r", "V40")
     press(console, "{down}\r", "Die V16\nStill needed: thickness, punch, bend.\nbackgauge>")
@@ -1190,17 +1184,17 @@ test "an Enter that's pressed before a menu is on the screen picks nothing" with
 }
 
 test "a paste stops at a menu that's left with no choice" with scenarios {
-  in_shop(() => {
+  in_example_shop(() => {
     console = open_console()
-    press(console, pasted(" DIE \nthickness 2"), "V40")
+    press(console, pasted(" DIE \rthickness 2"), "V40")
     press(console, "\u{1b}", "\nbackgauge>")
     press(console, "show\r", "Still needed: thickness, punch, die, bend.\nbackgauge>")
   })
 }
 
 test "menus put the bends in order" with scenarios {
-  in_shop(() => {
-    console = open_console(tooling_lines + three_bends)
+  with_shop(one_of_each, () => {
+    console = open_console(job_start() + three_bends)
     press(console, "order\r", "B3: 90 40 outside")
     press(console, "{down}{down}\r", "B2: 90 30 outside")
     press(
@@ -1217,7 +1211,7 @@ test "menus put the bends in order" with scenarios {
 }
 
 test "typing B1 in the order's menu picks B1, and not B10" with scenarios {
-  in_shop(() => {
+  in_example_shop(() => {
     console = open_console("bend 90 120.5 outside\n" + "bend 90 20 outside\n".repeat(9))
     press(console, "order\r", "B10: 90 20 outside")
     console.type_text("B1\r")
@@ -1244,9 +1238,9 @@ test "names typed in the order's menus give that order, whatever the bends are" 
 
   numbers = List.filled_by(21, index => index + 1).sorted_by(number => ranks[number - 1])
   names = numbers.map(number => "B{number}")
-  in_shop(() => {
+  in_example_shop(() => {
     console = open_console()
-    console.type_text(pasted(bends.map(bend => "bend {bend_arguments(bend)}").join("\n")))
+    console.type_text(pasted(bends.map(bend => "bend {bend_arguments(bend)}").join("\r")))
     typed = names[..20].map(name => if is_lower_case { name.lower_ascii() } else { name })
     console.type_text("order\r{typed.join("\r")}\rquit\r")
     expect console.wait_for_exit(1s) == 0
@@ -1257,8 +1251,8 @@ test "names typed in the order's menus give that order, whatever the bends are" 
 }
 
 test "Esc or Ctrl-C partway through the menus leaves the order alone" with scenarios {
-  in_shop(() => {
-    console = open_console(tooling_lines + three_bends)
+  with_shop(one_of_each, () => {
+    console = open_console(job_start() + three_bends)
     press(console, "order\r", "B3: 90 40 outside")
     press(console, "{down}{down}\r", "B2: 90 30 outside")
     press(console, each("\u{1b}", "\u{3}"), "\nbackgauge>")
@@ -1271,7 +1265,7 @@ test "Esc or Ctrl-C partway through the menus leaves the order alone" with scena
 }
 
 test "a signal ends the console, even in a menu" with scenarios {
-  in_shop(() => {
+  in_example_shop(() => {
     console = open_console()
     press(console, "die\r", "V40")
     console.signal(:term)
@@ -1280,8 +1274,8 @@ test "a signal ends the console, even in a menu" with scenarios {
 }
 
 test "a refused bend is offered for editing" with scenarios {
-  in_shop(() => {
-    console = open_console(tooling_lines + three_bends)
+  with_shop(one_of_each, () => {
+    console = open_console(job_start() + three_bends)
     press(console, "flange B2 700 inside\r", "to 600000 µm.\nEdit B2 now? [Y/n]")
     press(console, "\r", "backgauge> change B2 90 700 inside")
     press(console, "{"\u{7f}".repeat(8)} inside\r", "38003  101000\nbackgauge>")
@@ -1291,10 +1285,10 @@ test "a refused bend is offered for editing" with scenarios {
 }
 
 test "of several refused bends, the one that's made first is offered" with scenarios {
-  in_shop(() => {
+  in_example_shop(() => {
     // All three flanges are too short for this die. B2 comes first, and is neither B1 nor B3.
     short_bends = "bend 90 20 outside\nbend 90 21 outside lift 1\nbend 90 22 outside\n"
-    console = open_console("{tooling_lines}{short_bends}order B2 B3 B1\n")
+    console = open_console("{job_start("P88-R0.8")}{short_bends}order B2 B3 B1\n")
     press(console, "die V40\r", "Edit B2 now? [Y/n]")
     press(console, "\r", "backgauge> change B2 90 21 outside lift 1")
     press(console, "\u{3}", "\nbackgauge>")
@@ -1305,8 +1299,8 @@ test "of several refused bends, the one that's made first is offered" with scena
 }
 
 test "declining the edit leaves the setup refused" with scenarios {
-  in_shop(() => {
-    console = open_console(tooling_lines)
+  with_shop(one_of_each, () => {
+    console = open_console(job_start())
     press(console, "bend 90 50 outside lift -2\r", "Edit B1 now? [Y/n]")
     press(console, each("n\r", "\u{3}"), "\nbackgauge>")
     press(console, "show\r", "below the die's shoulder at 100000 µm.\nbackgauge>")
@@ -1316,8 +1310,8 @@ test "declining the edit leaves the setup refused" with scenarios {
 }
 
 test "Tab completes from, the bend after it, and then lift" with scenarios {
-  in_shop(() => {
-    console = open_console("{tooling_lines}bend 90 30 outside\n")
+  with_shop(one_of_each, () => {
+    console = open_console("{job_start()}bend 90 30 outside\n")
     press(console, "bend 90 96 inside f\t", "backgauge> bend 90 96 inside from")
     press(console, " \t", "from B1")
     press(console, " \t", "from B1 lift")
@@ -1326,8 +1320,8 @@ test "Tab completes from, the bend after it, and then lift" with scenarios {
 }
 
 test "the order's menu shows from, and the offer to edit keeps it" with scenarios {
-  in_shop(() => {
-    console = open_console("{tooling_lines}bend 90 30 outside\nbend 90 96 inside from B1 lift 1\n")
+  with_shop(one_of_each, () => {
+    console = open_console("{job_start()}bend 90 30 outside\nbend 90 96 inside from B1 lift 1\n")
     press(console, "order\r", "B2: 90 96 inside from B1 lift 1")
     press(console, "b2\r", "Refused: B2 starts at B1, which isn't made yet.\nEdit B2 now? [Y/n]")
     press(console, "\r", "backgauge> change B2 90 96 inside from B1 lift 1")
@@ -1335,7 +1329,7 @@ test "the order's menu shows from, and the offer to edit keeps it" with scenario
 }
 
 test "typing B1 in the order's menu picks B1, and not a bend that starts at it" with scenarios {
-  in_shop(() => {
+  in_example_shop(() => {
     console = open_console("bend 90 30 outside\nbend 90 40 outside from B1\norder B2 B1\n")
     press(console, "order\r", "B1: 90 30 outside")
     press(console, "B1\r", "Still needed: thickness, punch, die.\nbackgauge>")
@@ -1345,8 +1339,8 @@ test "typing B1 in the order's menu picks B1, and not a bend that starts at it" 
 
 test "the order's menu searches the bends' names, and nothing else that it shows" with scenarios {
   bends = "bend 90 30 outside\nbend 90 96 inside from B1\nbend 90 20 outside\n"
-  in_shop(() => {
-    console = open_console(tooling_lines + bends)
+  with_shop(one_of_each, () => {
+    console = open_console(job_start() + bends)
     press(console, "order\r", "B3: 90 20 outside")
     press(console, "2", "\nStep 1 2  1/3\n> B2: 90 96 inside from B1")
     for shown in ["90", "side", "from", "B2:"] {
