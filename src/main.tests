@@ -1,4 +1,4 @@
-// These tests run the real main on a simulated machine.
+// These tests, and those in end_to_end/, run the real main on a simulated machine.
 import unicode
 import extra/tui
 import server/scenarios { CommandResult, HostProcess, becomes_true, run_command, start_command }
@@ -7,27 +7,31 @@ import ./reach { Bend, BendNumber }
 import ./samples { shop_file }
 
 // Runs the scene on a machine whose shop.txt holds the listing.
-fn with_shop(listing: [u8], scene: fn()) {
+pub fn with_shop(listing: [u8], scene: fn()) {
   scenarios.run(main, autostart: false, files: [("shop.txt", listing)], scene)
 }
 
 // The shop of examples/shop.txt, for a test that needs a choice of tools.
-fn in_example_shop(scene: fn()) { with_shop(shop_file, scene) }
+pub fn in_example_shop(scene: fn()) { with_shop(shop_file, scene) }
 
-const one_of_each = """
+pub const one_of_each = """
   gauge x 5 to 600 r 60 to 250
   punch P88 angle 88 radius 0.8
   die V16 angle 88 opening 16 height 100
   """
 
-// The three lines that a job starts with. The usual punch is the one in `one_of_each`.
-fn job_start(punch: Str = "P88") -> Text { "thickness 2\npunch {punch}\ndie V16\n" }
+pub fn with_resolution(steps: Str, scene: fn()) {
+  with_shop("{one_of_each}\nresolution {steps}\n", scene)
+}
 
-const start_answers =
+// The three lines that a job starts with. The usual punch is the one in `one_of_each`.
+pub fn job_start(punch: Str = "P88") -> Text { "thickness 2\npunch {punch}\ndie V16\n" }
+
+pub const start_answers =
   "Still needed: punch, die, bend.\nStill needed: die, bend.\nStill needed: bend.\n"
 
 // The answer to `bend 90 FLANGE outside`, straight after `job_start()`.
-fn first_table(flange: Str, x: Str) -> Text {
+pub fn first_table(flange: Str, x: Str) -> Text {
   """
     2 mm sheet, punch P88, die V16
     step  bend  angle  flange (mm)  side     lift (mm)  X (µm)  R (µm)
@@ -37,45 +41,39 @@ fn first_table(flange: Str, x: Str) -> Text {
 }
 
 // Pipes in `job_start()`, and then the lines.
-fn run_lines(lines: Str) -> CommandResult { run_command("shop.txt", input: job_start() + lines) }
-
-// How a run ends if the shop file has this problem.
-fn shop_error(problem: Str) -> CommandResult {
-  CommandResult { exit_code: 2, stderr: "backgauge: in the shop file, {problem}\n" }
+pub fn run_lines(lines: Str) -> CommandResult {
+  run_command("shop.txt", input: job_start() + lines)
 }
 
-test "the shop's tools are listed" with scenarios {
-  in_example_shop(() => {
-    expect run_command("shop.txt", input: "tools") == CommandResult {
-      stdout: """
-        punch      angle  radius (mm)
-        P88-R0.8      88          0.8
-        P88-R3        88            3
-        Gooseneck     85          0.6
-        Acute30       30            1
+pub const three_bends = "bend 90 20 outside\nbend 90 30 outside\nbend 90 40 outside\n"
 
-        die     angle  opening (mm)  height (mm)
-        V8         88             8           80
-        V16        88            16          100
-        V16-30     30            16          100
-        V40        85            40          120
-
-        The gauge travels 5000 to 600000 µm in X, and 60000 to 250000 µm in R.
-
-        """,
-    }
-  })
+// The terminal's rows, without those that are blank.
+pub fn screen(console: HostProcess) -> Text {
+  var pane = tui.Pane.new(80, 24, 0)
+  _ = pane.push(console.terminal_output().bytes)
+  pane.frame(0)
+    .text()
+    .lines()
+    .map(row => row.trim_end())
+    .filter(row => not row.is_empty())
+    .join("\n")
 }
 
-test "the console doesn't start without a good shop file" with scenarios {
-  with_shop("\npunch P", () => {
-    expect run_command("").exit_code == 2
-    expect run_command("x")
-      == CommandResult { exit_code: 2, stderr: "backgauge: \"x\": no such file or folder\n" }
-    expect run_command("shop.txt")
-      == shop_error("line 2: expected punch NAME angle DEGREES radius MM")
-  })
+// Types the keys, and waits for the screen to end with the text.
+pub fn press(console: HostProcess, keys: Str, expected: Str) {
+  console.type_text(keys)
+  _ = becomes_true(1s, () => screen(console).ends_with(expected))
+  expect screen(console).last_bytes(expected.size) == expected
 }
+
+pub fn open_console(lines: Str = "") -> HostProcess {
+  console = start_command("shop.txt", has_terminal: true)
+  press(console, lines.replace("\n", "\r"), "\nbackgauge>")
+  console
+}
+
+// The keys of a paste that the terminal marks, and then Enter.
+pub fn pasted(text: Str) -> Text { "\u{1b}[200~{text}\u{1b}[201~\r" }
 
 test "the exit code says whether the last setup was refused" with scenarios {
   with_shop(one_of_each, () => {
@@ -86,115 +84,9 @@ test "the exit code says whether the last setup was refused" with scenarios {
   })
 }
 
-test "the travel is that of the shop in the file" with scenarios {
-  listing = """
-    gauge x 20 to 40.5 r 51 to 55
-    punch P angle 88 radius 0.8
-    die V angle 88 opening 16 height 50
-    """
-  with_shop(listing, () => {
-    reachable = "thickness 2\npunch P\ndie V\nbend 90 42.497 outside lift 4\n"
-    expect run_command("shop.txt", input: reachable).stdout.ends_with(" 40500   55000\n")
-
-    too_far = "{reachable}bend 90 42.498 outside\nbend 90 30 outside lift 4.001\n"
-    result = run_command("shop.txt", input: too_far)
-    expect result.exit_code == 1
-    expect result.stdout.lines().last_items(2) == [
-      "Refused: B2 needs X 40501 µm, outside the travel of 20000 to 40500 µm.",
-      "Refused: B3 needs R 55001 µm, outside the travel of 51000 to 55000 µm.",
-    ]
-  })
-}
-
-test "the first mistake is reported with its line, and no other is" with scenarios {
-  with_shop(one_of_each, () => {
-    expect run_lines("\nthickness\nbend 90 50 outside\noops\n") == CommandResult {
-      exit_code: 1,
-      stdout: start_answers,
-      stderr: "line 5: expected thickness MM\n",
-    }
-  })
-}
-
 test "a line may end in CR LF" with scenarios {
   with_shop(one_of_each, () => {
     expect run_lines("bend 90 50 outside\r\n").stdout.ends_with("48003  101000\n")
-  })
-}
-
-test "a mistake ends the console though the pipe is still open" with scenarios {
-  in_example_shop(() => {
-    process = start_command("shop.txt")
-    process.type_text("die V99\n")
-    expect process.wait_for_exit(1s) == 1
-  })
-}
-
-test "a number with an exponent is a mistake" with scenarios {
-  with_shop(one_of_each, () => {
-    expect run_command("shop.txt", input: "{job_start()}bend 90 4e2 outside\n") == CommandResult {
-      exit_code: 1,
-      stdout: start_answers,
-      stderr: "line 4: the flange must be 0.001 to 1000000 mm, with up to 3 decimals, not \"4e2\"\n",
-    }
-
-    job = "{job_start()}bend 90 50 outside\nchange B1 9E1 60 outside\nshow\n"
-    expect run_command("shop.txt", input: job) == CommandResult {
-      exit_code: 1,
-      stdout: start_answers + first_table("50", x: "48003"),
-      stderr: "line 5: the angle must be 0.01 to 179.99 degrees, with up to 2 decimals, not \"9E1\"\n",
-    }
-  })
-}
-
-test "a shop file with an exponent in it can't be used" with scenarios {
-  with_shop(one_of_each.replace("600", "6e2"), () => {
-    problem = `the travel must be -1000000 to 1000000 mm, with up to 3 decimals, not "6e2"`
-    expect run_command("shop.txt", input: "tools\n") == shop_error("line 1: {problem}")
-  })
-}
-
-test "a number may have a sign, spare zeros, or a point at either end" with scenarios {
-  with_shop(one_of_each, () => {
-    job = "thickness 2.0000\npunch P88\ndie V16\nbend 90. +050.5 outside lift -.5\n"
-    expect run_command("shop.txt", input: job) == CommandResult {
-      stdout: start_answers + """
-        2 mm sheet, punch P88, die V16
-        step  bend  angle  flange (mm)  side     lift (mm)  X (µm)  R (µm)
-           1  B1       90         50.5  outside       -0.5   48503  100500
-
-        """,
-    }
-  })
-}
-
-test "piped input stops at its first mistake" with scenarios {
-  with_shop(one_of_each, () => {
-    job = "{job_start()}bend 90 50 outside\nthickness 3,0\nbend 90 60 outside\n"
-    expect run_command("shop.txt", input: job) == CommandResult {
-      exit_code: 1,
-      stdout: start_answers + first_table("50", x: "48003"),
-      stderr: "line 5: the thickness must be 0.001 to 1000000 mm, with up to 3 decimals, not \"3,0\"\n",
-    }
-  })
-}
-
-test "piped input goes on past a refusal, which a later line can mend" with scenarios {
-  with_shop(one_of_each, () => {
-    job = "{job_start()}bend 90 700 outside\nflange B1 70 outside\nnew\n"
-    expect run_command("shop.txt", input: job) == CommandResult {
-      stdout: start_answers + """
-        2 mm sheet, punch P88, die V16
-        step  bend  angle  flange (mm)  side     lift (mm)
-           1  B1       90          700  outside          0
-        Refused: B1 needs X 698003 µm, outside the travel of 5000 to 600000 µm.
-        2 mm sheet, punch P88, die V16
-        step  bend  angle  flange (mm)  side     lift (mm)  X (µm)  R (µm)
-           1  B1       90           70  outside          0   68003  101000
-        Still needed: thickness, punch, die, bend.
-
-        """,
-    }
   })
 }
 
@@ -310,36 +202,10 @@ test "a pipe exits with 0 just when no part fails, and reports each one that new
   })
 }
 
-test "a new with a mistake in it ends no part" with scenarios {
-  with_shop(one_of_each, () => {
-    expect run_lines("new part\n")
-      == CommandResult { exit_code: 1, stdout: start_answers, stderr: "line 4: expected new\n" }
-  })
-}
-
 test "a bend that was removed is no part of a piped setup" with scenarios {
   with_shop(one_of_each, () => {
     expect run_command("shop.txt", input: "bend 90 50 outside\nremove B1\n").exit_code == 0
     expect run_lines("bend 90 50 outside\nremove B1\n").exit_code == 1
-  })
-}
-
-test "stray bytes are a mistake, and never reach the screen" with scenarios {
-  in_example_shop(() => {
-    expect run_command("shop.txt", input: concat(["remove \u{1b}[2J", [0xff]])) == CommandResult {
-      exit_code: 1,
-      stderr: "line 1: a bend has a name such as B1, not \"\u{fffd}[2J\u{fffd}\"\n",
-    }
-  })
-}
-
-test "each line is answered before the next is read" with scenarios {
-  in_example_shop(() => {
-    process = start_command("shop.txt")
-    process.type_text("thickness 2\n")
-    expect becomes_true(1s, () => process.stdout() == "Still needed: punch, die, bend.\n")
-    process.type_text("quit\n")
-    expect process.wait_for_exit(1s) == 1
   })
 }
 
@@ -567,10 +433,6 @@ test "a bend that starts at itself stops a pipe, whether it's changed or new" wi
   })
 }
 
-fn with_resolution(steps: Str, scene: fn()) {
-  with_shop("{one_of_each}\nresolution {steps}\n", scene)
-}
-
 test "X and R are given to the gauge's resolution" with scenarios {
   job = job_start() + """
     bend 90 50 outside
@@ -724,41 +586,6 @@ test "a shop with no resolution gets exact figures, and no line about it" with s
   })
 }
 
-test "a shop file with a bad resolution, or a second one, can't be used" with scenarios {
-  (steps, message) = each(
-    (
-      "x 0 r 0.5",
-      "line 4: the X resolution must be 0.001 to 1 mm, with up to 3 decimals, not \"0\"",
-    ),
-    ("x 0.01 r 0.5\nresolution x 0.01 r 0.5", "line 5: the resolution is listed twice"),
-  )
-  with_resolution(steps, () => {
-    expect run_command("shop.txt", input: "thickness 2\n") == shop_error(message)
-  })
-}
-
-test "a shop file with an X resolution above 1 mm can't be used" with scenarios {
-  step = each("10", "1.001")
-  with_resolution("x {step} r 0.5", () => {
-    problem = "the X resolution must be 0.001 to 1 mm, with up to 3 decimals, not \"{step}\""
-    expect run_command("shop.txt", input: "thickness 2\n") == shop_error("line 4: {problem}")
-  })
-}
-
-test "X's resolution may be just 1 mm, and R's may be more" with scenarios {
-  with_resolution("x 1 r 10", () => {
-    expect run_command("shop.txt", input: "{job_start()}bend 90 56 outside\n").stdout
-      .ends_with(" 54000  100000\n")
-  })
-}
-
-test "a misspelt resolution line is told that there is such a line" with scenarios {
-  with_shop("{one_of_each}\nresolutoin x 0.1 r 1\n", () => {
-    problem = "expected a gauge, a resolution, a punch or a die"
-    expect run_command("shop.txt", input: "thickness 2\n") == shop_error("line 4: {problem}")
-  })
-}
-
 test "a lone CR ends a comment in a job" with scenarios {
   job = "{job_start()}# thicker\rthickness 3\nbend 90 50 outside\n"
   with_shop(one_of_each, () => {
@@ -883,31 +710,6 @@ test "a byte order mark is dropped from the start of a job, and nowhere else" wi
   })
 }
 
-// The terminal's rows, without those that are blank.
-fn screen(console: HostProcess) -> Text {
-  var pane = tui.Pane.new(80, 24, 0)
-  _ = pane.push(console.terminal_output().bytes)
-  pane.frame(0)
-    .text()
-    .lines()
-    .map(row => row.trim_end())
-    .filter(row => not row.is_empty())
-    .join("\n")
-}
-
-// Types the keys, and waits for the screen to end with the text.
-fn press(console: HostProcess, keys: Str, expected: Str) {
-  console.type_text(keys)
-  _ = becomes_true(1s, () => screen(console).ends_with(expected))
-  expect screen(console).last_bytes(expected.size) == expected
-}
-
-fn open_console(lines: Str = "") -> HostProcess {
-  console = start_command("shop.txt", has_terminal: true)
-  press(console, lines.replace("\n", "\r"), "\nbackgauge>")
-  console
-}
-
 test "Tab completes a tool's name" with scenarios {
   in_example_shop(() => {
     console = open_console()
@@ -935,9 +737,6 @@ test "pasted lines run one by one, as far as a mistake" with scenarios {
     press(console, "show\r", "Still needed: punch, bend.\nbackgauge>")
   })
 }
-
-// The keys of a paste that the terminal marks, and then Enter.
-fn pasted(text: Str) -> Text { "\u{1b}[200~{text}\u{1b}[201~\r" }
 
 test "the kind of line ending changes nothing in a paste" with scenarios {
   lines: [Str] = ["# thicker", "thickness 3", "", "show all", "die V8"]
@@ -998,7 +797,6 @@ test "at a terminal, new forgets a part that's refused or half made" with scenar
   })
 }
 
-const three_bends = "bend 90 20 outside\nbend 90 30 outside\nbend 90 40 outside\n"
 const down = "\u{1b}[B"
 
 test "a menu picks a tool" with scenarios {
