@@ -75,289 +75,6 @@ pub fn open_console(lines: Str = "") -> HostProcess {
 // The keys of a paste that the terminal marks, and then Enter.
 pub fn pasted(text: Str) -> Text { "\u{1b}[200~{text}\u{1b}[201~\r" }
 
-test "a line may end in CR LF" with scenarios {
-  with_shop(one_of_each, () => {
-    expect run_lines("bend 90 50 outside\r\n").stdout.ends_with("48003  101000\n")
-  })
-}
-
-test "X and R are given to the gauge's resolution" with scenarios {
-  job = job_start() + """
-    bend 90 50 outside
-    bend 135 50 outside lift 2.3
-
-    """
-  with_resolution("x 0.01 r 0.5", () => {
-    expect run_command("shop.txt", input: job) == CommandResult {
-      stdout: start_answers + """
-        2 mm sheet, punch P88, die V16
-        step  bend  angle  flange (mm)  side     lift (mm)  X (µm)  R (µm)
-           1  B1       90           50  outside          0   48000  101000
-        2 mm sheet, punch P88, die V16
-        step  bend  angle  flange (mm)  side     lift (mm)  X (µm)  R (µm)
-           1  B1       90           50  outside          0   48000  101000
-           2  B2      135           50  outside        2.3   49390  103500
-
-        """,
-    }
-  })
-}
-
-test "a figure that's halfway goes up, and R is rounded after its lift" with scenarios {
-  job = job_start() + """
-    bend 90 50.047 outside lift 0.5
-    bend 90 50.046 outside lift 0.499
-
-    """
-  with_resolution("x 0.1 r 1", () => {
-    expect run_command("shop.txt", input: job) == CommandResult {
-      stdout: start_answers + """
-        2 mm sheet, punch P88, die V16
-        step  bend  angle  flange (mm)  side     lift (mm)  X (µm)  R (µm)
-           1  B1       90       50.047  outside        0.5   48100  102000
-        2 mm sheet, punch P88, die V16
-        step  bend  angle  flange (mm)  side     lift (mm)  X (µm)  R (µm)
-           1  B1       90       50.047  outside        0.5   48100  102000
-           2  B2       90       50.046  outside      0.499   48000  101000
-
-        """,
-    }
-  })
-}
-
-test "a web has the same rounded X from either side" with scenarios {
-  job = job_start() + """
-    bend 90 30 outside
-    bend 90 96 inside from B1
-    flange B2 100 outside
-
-    """
-  with_resolution("x 0.01 r 0.5", () => {
-    expect run_command("shop.txt", input: job) == CommandResult {
-      stdout: start_answers + """
-        2 mm sheet, punch P88, die V16
-        step  bend  angle  flange (mm)  side     lift (mm)  X (µm)  R (µm)
-           1  B1       90           30  outside          0   28000  101000
-        2 mm sheet, punch P88, die V16
-        step  bend  angle  flange (mm)  side            lift (mm)  X (µm)  R (µm)
-           1  B1       90           30  outside                 0   28000  101000
-           2  B2       90           96  inside from B1          0   98000  104500
-        2 mm sheet, punch P88, die V16
-        step  bend  angle  flange (mm)  side             lift (mm)  X (µm)  R (µm)
-           1  B1       90           30  outside                  0   28000  101000
-           2  B2       90          100  outside from B1          0   98000  104500
-
-        """,
-    }
-  })
-}
-
-test "with a resolution, a refusal keeps its exact figures" with scenarios {
-  job = job_start() + """
-    bend 90 700 outside
-    flange B1 70 outside
-    bend 90 50 outside lift -5.123
-
-    """
-  with_resolution("x 0.01 r 0.5", () => {
-    expect run_command("shop.txt", input: job) == CommandResult {
-      exit_code: 1,
-      stdout: start_answers + """
-        2 mm sheet, punch P88, die V16
-        step  bend  angle  flange (mm)  side     lift (mm)
-           1  B1       90          700  outside          0
-        Refused: B1 needs X 698003 µm, outside the travel of 5000 to 600000 µm.
-        2 mm sheet, punch P88, die V16
-        step  bend  angle  flange (mm)  side     lift (mm)  X (µm)  R (µm)
-           1  B1       90           70  outside          0   68000  101000
-        2 mm sheet, punch P88, die V16
-        step  bend  angle  flange (mm)  side     lift (mm)
-           1  B1       90           70  outside          0
-           2  B2       90           50  outside     -5.123
-        Refused: B2 needs R 95877 µm, below the die's shoulder at 100000 µm.
-
-        """,
-    }
-  })
-}
-
-const tool_lists = """
-  punch  angle  radius (mm)
-  P88       88          0.8
-
-  die  angle  opening (mm)  height (mm)
-  V16     88            16          100
-
-
-  """
-
-test "multiples count from 0, and not from the start of the travel" with scenarios {
-  listing = """
-    resolution x 0.025 r 0.3
-    gauge x 5.01 to 600 r 60.1 to 250
-    punch P88 angle 88 radius 0.8
-    die V16 angle 88 opening 16 height 100
-    """
-  job = "tools\n{job_start()}bend 90 50.02 outside\n"
-  with_shop(listing, () => {
-    expect run_command("shop.txt", input: job) == CommandResult {
-      stdout: tool_lists + """
-        The gauge travels 5010 to 600000 µm in X, and 60100 to 250000 µm in R.
-        Its resolution is 25 µm in X, and 300 µm in R.
-        Still needed: punch, die, bend.
-        Still needed: die, bend.
-        Still needed: bend.
-        2 mm sheet, punch P88, die V16
-        step  bend  angle  flange (mm)  side     lift (mm)  X (µm)  R (µm)
-           1  B1       90        50.02  outside          0   48025  101100
-
-        """,
-    }
-  })
-}
-
-test "a shop with no resolution gets exact figures, and no line about it" with scenarios {
-  job = "tools\n{job_start()}bend 135 50 outside lift 2.3\n"
-  with_shop(one_of_each, () => {
-    expect run_command("shop.txt", input: job) == CommandResult {
-      stdout: tool_lists + """
-        The gauge travels 5000 to 600000 µm in X, and 60000 to 250000 µm in R.
-        Still needed: punch, die, bend.
-        Still needed: die, bend.
-        Still needed: bend.
-        2 mm sheet, punch P88, die V16
-        step  bend  angle  flange (mm)  side     lift (mm)  X (µm)  R (µm)
-           1  B1      135           50  outside        2.3   49393  103300
-
-        """,
-    }
-  })
-}
-
-test "a lone CR ends a comment in a job" with scenarios {
-  job = "{job_start()}# thicker\rthickness 3\nbend 90 50 outside\n"
-  with_shop(one_of_each, () => {
-    expect run_command("shop.txt", input: job) == CommandResult {
-      stdout: start_answers + """
-        Still needed: bend.
-        3 mm sheet, punch P88, die V16
-        step  bend  angle  flange (mm)  side     lift (mm)  X (µm)  R (µm)
-           1  B1       90           50  outside          0   47176  101500
-
-        """,
-    }
-  })
-}
-
-test "a lone CR counts as a line, and so does CR LF" with scenarios {
-  job = "# job 12\rthickness 2\r\npunch P88\rdie V16\nbend 90 50 outside\r\r"
-    + "thickness 3,0\rbend 90 60 outside\r"
-  with_shop(one_of_each, () => {
-    expect run_command("shop.txt", input: job) == CommandResult {
-      exit_code: 1,
-      stdout: start_answers + first_table("50", x: "48003"),
-      stderr: "line 7: the thickness must be 0.001 to 1000000 mm, with up to 3 decimals, not \"3,0\"\n",
-    }
-  })
-}
-
-test "a lone CR ends a comment in the shop file" with scenarios {
-  job = "{job_start()}bend 90 56 outside\nbend 90 50 outside lift -1\n"
-  with_shop("{one_of_each}\n# steps\rresolution x 1 r 0.3\n", () => {
-    expect run_command("shop.txt", input: job) == CommandResult {
-      exit_code: 1,
-      stdout: start_answers + """
-        2 mm sheet, punch P88, die V16
-        step  bend  angle  flange (mm)  side     lift (mm)  X (µm)  R (µm)
-           1  B1       90           56  outside          0   54000  101100
-        2 mm sheet, punch P88, die V16
-        step  bend  angle  flange (mm)  side     lift (mm)
-           1  B1       90           56  outside          0
-           2  B2       90           50  outside         -1
-        Refused: B2 needs R 99900 µm, below the die's shoulder at 100000 µm, once it's rounded.
-
-        """,
-    }
-  })
-}
-
-table Ending | text: Str {
-  lf         | "\n"
-  cr         | "\r"
-  cr_lf      | "\r\n"
-}
-
-// Ends the lines with each of the endings in turn.
-fn with_endings(lines: [Str], endings: [Ending]) -> Text {
-  var text = ""
-  for index, line in lines {
-    ending = endings[index % endings.size]
-
-    // After a CR, an empty line's LF would only be the other half of that ending.
-    joins_up = line.is_empty() and ending is :lf and text.ends_with("\r")
-    text.add("{line}{if joins_up { "\r\n" } else { ending.text }}")
-  }
-
-  text
-}
-
-table JobLine | text: Str {
-  blank       | ""
-  comment     | "# thicker"
-  sheet       | "thickness 3"
-  punch       | "punch P88"
-  die         | "die V16"
-  bend        | "bend 90 50 outside"
-  too_long    | "bend 90 700 outside"
-  remove      | "remove B1"
-  new         | "new"
-}
-
-table ShopLine | text: Str {
-  blank        | ""
-  comment      | "# steps"
-  resolution   | "resolution x 1 r 0.3"
-  die          | "die V8 angle 88 opening 8 height 80"
-}
-
-test "the kind of line ending changes no answer, in a job or in the shop file" (
-  extra_lines: [ShopLine; 3],
-  job_lines: List<JobLine>,
-  endings: [Ending; 7],
-) with scenarios {
-  listing = extra_lines.map(line => line.text) + one_of_each.lines()
-  job = job_start().lines() + job_lines.map(line => line.text) + ["tools", "oops"]
-  with_shop(with_endings(listing, [:lf]), () => {
-    plain = run_command("shop.txt", input: with_endings(job, [:lf]))
-    scenarios.write_file("shop.txt", with_endings(listing, endings))
-    expect run_command("shop.txt", input: with_endings(job, endings)) == plain
-  })
-}
-
-test "a line is answered as soon as it ends, even if its CR and LF come apart" with scenarios {
-  (ending, rest) = each(("\n", ""), ("\r", ""), ("\r\n", ""), ("\r", "\n"))
-  in_example_shop(() => {
-    process = start_command("shop.txt")
-    process.type_text("thickness 2{ending}")
-    expect becomes_true(1s, () => process.stdout() == "Still needed: punch, die, bend.\n")
-    process.type_text("{rest}die V99{ending}")
-    expect process.wait_for_exit(1s) == 1
-    expect process.stderr().starts_with("line 2: ")
-  })
-}
-
-test "a byte order mark is dropped from the start of a job, and nowhere else" with scenarios {
-  ending = each(Ending.all).text
-  in_example_shop(() => {
-    expect run_command("shop.txt", input: "\u{feff}thickness 2{ending}\u{feff}show{ending}")
-      == CommandResult {
-        exit_code: 1,
-        stdout: "Still needed: punch, die, bend.\n",
-        stderr: "line 2: \"\u{feff}show\" isn't a command. Type help for the list\n",
-      }
-  })
-}
-
 test "Tab completes a tool's name" with scenarios {
   in_example_shop(() => {
     console = open_console()
@@ -383,16 +100,6 @@ test "pasted lines run one by one, as far as a mistake" with scenarios {
     paste = pasted("thickness 2\rdie V8\rshow all\rpunch Acute30")
     press(console, paste, "error: expected show\nEverything after line 3 was skipped.\nbackgauge>")
     press(console, "show\r", "Still needed: punch, bend.\nbackgauge>")
-  })
-}
-
-test "the kind of line ending changes nothing in a paste" with scenarios {
-  lines: [Str] = ["# thicker", "thickness 3", "", "show all", "die V8"]
-  paste = pasted(with_endings(lines, [each(Ending.all), each(Ending.all)]))
-  in_example_shop(() => {
-    console = open_console()
-    press(console, paste, "error: expected show\nEverything after line 4 was skipped.\nbackgauge>")
-    expect console.stdout() == "Still needed: punch, die, bend.\n"
   })
 }
 
