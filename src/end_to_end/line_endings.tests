@@ -144,3 +144,35 @@ test "the kind of line ending changes nothing in a paste" with scenarios {
     expect console.stdout() == "Still needed: punch, die, bend.\n"
   })
 }
+
+test "a job and a shop file with byte order marks reach the ends of the travel" with scenarios {
+  job = "\u{feff}" + job_start() + """
+    bend 90 601.997 outside lift -1
+    bend 90 601.998 outside
+    bend 90 50 outside lift 149.001
+
+    """
+  with_shop("\u{feff}{one_of_each}\n", () => {
+    expect run_command("shop.txt", input: job) == CommandResult {
+      exit_code: 1,
+      stdout: start_answers + """
+        2 mm sheet, punch P88, die V16
+        step  bend  angle  flange (mm)  side     lift (mm)  X (µm)  R (µm)
+           1  B1       90      601.997  outside         -1  600000  100000
+        2 mm sheet, punch P88, die V16
+        step  bend  angle  flange (mm)  side     lift (mm)
+           1  B1       90      601.997  outside         -1
+           2  B2       90      601.998  outside          0
+        Refused: B2 needs X 600001 µm, outside the travel of 5000 to 600000 µm.
+        2 mm sheet, punch P88, die V16
+        step  bend  angle  flange (mm)  side     lift (mm)
+           1  B1       90      601.997  outside         -1
+           2  B2       90      601.998  outside          0
+           3  B3       90           50  outside    149.001
+        Refused: B2 needs X 600001 µm, outside the travel of 5000 to 600000 µm.
+        Refused: B3 needs R 250001 µm, outside the travel of 60000 to 250000 µm.
+
+        """,
+    }
+  })
+}

@@ -154,3 +154,41 @@ test "a shop with no resolution gets exact figures, and no line about it" with s
     }
   })
 }
+
+test "rounding can take X past the travel, or a flange off the shoulder" with scenarios {
+  listing = """
+    gauge x 5 to 599.99 r 60 to 250
+    punch P88 angle 88 radius 0.8
+    die V16 angle 88 opening 16 height 100
+    resolution x 0.1 r 1
+    """
+  job = job_start() + """
+    bend 90 601.946 outside
+    bend 90 601.947 outside
+    bend 90 11.346 outside
+
+    """
+  with_shop(listing, () => {
+    expect run_command("shop.txt", input: job) == CommandResult {
+      exit_code: 1,
+      stdout: start_answers + """
+        2 mm sheet, punch P88, die V16
+        step  bend  angle  flange (mm)  side     lift (mm)  X (µm)  R (µm)
+           1  B1       90      601.946  outside          0  599900  101000
+        2 mm sheet, punch P88, die V16
+        step  bend  angle  flange (mm)  side     lift (mm)
+           1  B1       90      601.946  outside          0
+           2  B2       90      601.947  outside          0
+        Refused: B2 needs X 600000 µm, outside the travel of 5000 to 599990 µm, once it's rounded.
+        2 mm sheet, punch P88, die V16
+        step  bend  angle  flange (mm)  side     lift (mm)
+           1  B1       90      601.946  outside          0
+           2  B2       90      601.947  outside          0
+           3  B3       90       11.346  outside          0
+        Refused: B2 needs X 600000 µm, outside the travel of 5000 to 599990 µm, once it's rounded.
+        Refused: B3 has too short a flange: X is 9300 µm, and these tools need 9317 µm, once it's rounded.
+
+        """,
+    }
+  })
+}

@@ -101,3 +101,10 @@ test "X's resolution may be just 1 mm, and R's may be more" with scenarios {
       .ends_with(" 54000  100000\n")
   })
 }
+
+test "a shop file with two dies whose names differ only in case can't be used" with scenarios {
+  with_shop("{one_of_each}\ndie v16 angle 30 opening 16 height 100\n", () => {
+    expect run_command("shop.txt", input: "thickness 2\n")
+      == shop_error("line 4: v16 is listed twice")
+  })
+}
