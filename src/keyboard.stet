@@ -58,7 +58,7 @@ fn answer_lines(edit session: Session, text: Str) {
       return
     }
 
-    io.write_stdout(reply)
+    io.write_stdout(reply.text)
     if session.has_quit { return }
   }
 }

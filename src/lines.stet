@@ -7,14 +7,16 @@ const byte_order_mark = "\u{feff}"
 // Returns the same lines, with LF as every ending.
 pub fn with_lf(text: Str) -> Text { text.replace("\r\n", "\n").replace("\r", "\n") }
 
-pub unique type LineReader { input: io.Reader, follows_cr: Bool = false }
+pub unique type LineReader {
+  input: io.Reader,
+  follows_cr: Bool = false,
+  pub readonly line_number: Int = 0,  // That of the latest line, counted from 1.
+}
 
 pub fn LineReader.new(take input: io.Reader) -> LineReader { LineReader { input } }
 
 // Returns the next line without its ending, or none at the end of the input.
 pub fn LineReader.read_line(edit self) -> Text? {
-  is_first = @input.position() == 0
-
   // A line is returned at its CR, since an LF may never come. So it's here that one is passed over.
   if @follows_cr and @input.fill(1) > 0 and @input.buffered()[0] == '\n' { @input.skip(1) }
   if @input.fill(1) == 0 { return none }
@@ -31,6 +33,7 @@ pub fn LineReader.read_line(edit self) -> Text? {
     }
   }
 
+  @line_number += 1
   text = line.utf8_lossy()
-  if is_first { text.trim_prefix(byte_order_mark) } else { text }
+  if @line_number == 1 { text.trim_prefix(byte_order_mark) } else { text }
 }

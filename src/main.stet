@@ -15,7 +15,10 @@ import ./session { Session, is_sound }
 import ./shop
 
 // Nothing is printed but the answer to the latest line, apart from the prompts and the usage.
-claim before io.write_stdout(bytes) { last Session.answer returned reply and bytes == reply.bytes }
+claim before io.write_stdout(bytes) {
+  last Session.answer returned reply and bytes == reply.text.bytes
+}
+
 claim never uses Stdout except [io.write_stdout, terminal.prompt, ScreenIo, cli.read, cli.report]
 
 // Every answer is worked out for the shop that was read from the file.
@@ -37,47 +40,69 @@ data Options {
 
 Options is cli.Cli { shop as "SHOP" }
 
-// Answers each line of standard input. Returns false if it stopped at a mistake, as a pipe does.
-fn read_lines(edit session: Session, is_piped: Bool) -> Bool {
-  var input = LineReader.new(io.stdin()), line_number = 0
-  while not session.has_quit {
-    invariant not is_piped or last_part_is_sound() or not is_sound(session)
-    invariant not is_piped or new_ended_no_failed_part() or not session.failed_parts.is_empty()
-
-    line = input.read_line() else break
-    line_number += 1
-    failed_before = session.failed_parts.size
-    reply = session.answer(line) catch Mistake(mistake) {
-      io.print_error("line {line_number}: {printf.replace_control_chars(mistake.message)}")
-      if is_piped { return false }
-      continue
-    }
-
-    if is_piped and session.failed_parts.get(failed_before) is some(fault) {
-      io.print_error("line {line_number}: the part that ends here is {fault.words}")
-    }
-
-    io.write_stdout(reply)
-  }
-
-  true
-}
-
-// Returns whether it was a success. At a terminal, that's unless the last setup is refused, since
-// the operator has already seen any mistake, and chose to leave any other part as it was.
+// Answers the input, and returns whether it was a success.
 fn converse(edit session: Session) -> Bool {
   claim if succeeds and result { may_count_as_success() }
 
-  if not Terminal.is_terminal(:input) {
-    return read_lines(edit session, is_piped: true)
-      and session.failed_parts.is_empty()
-      and session.fault() is none
+  if Terminal.is_terminal(:input) { return answer_terminal(edit session) }
+  answer_pipe(edit session)
+}
+
+// A pipe stops at its first mistake, and goes on past a part that fails. Returns whether it had
+// neither.
+fn answer_pipe(edit session: Session) -> Bool {
+  claim if succeeds and result { is_sound_job() }
+
+  var input = LineReader.new(io.stdin()), has_failed_part = false
+  while not session.has_quit {
+    // The flag misses no part that `new` has ended.
+    invariant has_failed_part or new_ended_no_failed_part()
+
+    // The session is as the latest answer left it, so its part is the last one.
+    invariant last_part_is_sound() or not is_sound(session)
+
+    line = input.read_line() else break
+    reply = session.answer(line) catch Mistake(mistake) {
+      report_at(input.line_number, mistake.message)
+      return false
+    }
+
+    if reply.failed_part is some(fault) {
+      report_at(input.line_number, "the part that ends here is {fault.words}")
+      has_failed_part = true
+    }
+
+    io.write_stdout(reply.text)
   }
 
+  not has_failed_part and session.fault() is none
+}
+
+// Returns true unless the last setup is refused, since the operator has already seen any mistake,
+// and chose to leave any other part as it was.
+fn answer_terminal(edit session: Session) -> Bool {
   io.print_error("Backgauge setup. Type lengths in mm, or help for the commands.")
-  keyboard.run(edit session) catch NoTerminal(_) { _ = read_lines(edit session, is_piped: false) }
+  keyboard.run(edit session) catch NoTerminal(_) { answer_plain_terminal(edit session) }
 
   session.first_refused() is none
+}
+
+// A terminal that can't be drawn on gets whole lines, as a pipe does, but goes on past a mistake.
+fn answer_plain_terminal(edit session: Session) {
+  var input = LineReader.new(io.stdin())
+  while not session.has_quit {
+    line = input.read_line() else break
+    reply = session.answer(line) catch Mistake(mistake) {
+      report_at(input.line_number, mistake.message)
+      continue
+    }
+
+    io.write_stdout(reply.text)
+  }
+}
+
+fn report_at(line_number: Int, message: Str) {
+  io.print_error("line {line_number}: {printf.replace_control_chars(message)}")
 }
 
 fn report_error(message: Str) -> u8 { io.report(2, "backgauge: {system.unquoted_line(message)}") }
@@ -94,14 +119,18 @@ fn main() -> u8 {
   if is_success { 0 } else { 1 }
 }
 
-// Piped input is never a success after a mistake, or if any part in it ended refused or half made.
+// Piped input is only a success if its job is sound.
 spec fn may_count_as_success() -> Bool {
-  Terminal.is_terminal(:input) returned true
-    or (Session.answer never failed and new_ended_no_failed_part() and last_part_is_sound())
+  Terminal.is_terminal(:input) returned true or is_sound_job()
+}
+
+// No line was a mistake, and no part ended refused or half made.
+spec fn is_sound_job() -> Bool {
+  Session.answer never failed and new_ended_no_failed_part() and last_part_is_sound()
 }
 
 spec fn new_ended_no_failed_part() -> Bool {
-  every Session.answer(after_it, _) returned _ { after_it.failed_parts.is_empty() }
+  every Session.answer(_, _) returned reply { reply.failed_part is none }
 }
 
 spec fn last_part_is_sound() -> Bool {

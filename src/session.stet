@@ -13,18 +13,21 @@ pub table Fault | words: Str {
   half_made     | "half made"
 }
 
+// The answer to a line. If the line is a `new`, `failed_part` is the fault of the part that it
+// ended.
+pub data Reply { text: Text, failed_part: Fault? = none }
+
 pub type Session {
   pub readonly shop: Shop,
   pub readonly setup: Setup = Setup.new(),
-  pub readonly failed_parts: List<Fault> = [],  // One for each part that `new` ended with a fault.
   pub readonly has_quit: Bool = false,
 }
 
 pub fn Session.new(take shop: Shop) -> Session { Session { shop } }
 
-// Returns the text to print. Every edit is answered with the whole setup, so the last positions on
-// the screen are never out of date.
-pub fn Session.answer(edit self, line: Str) -> Text {
+// Every edit is answered with the whole setup, so the last positions on the screen are never out of
+// date.
+pub fn Session.answer(edit self, line: Str) -> Reply {
   // A line with a mistake in it changes nothing.
   claim if fails { identical(self, old self) }
 
@@ -38,17 +41,17 @@ pub fn Session.answer(edit self, line: Str) -> Text {
 
   // Each command gets its own kind of answer, and nothing besides.
   claim if command.parse(line) returns some(typed) {
-    if succeeds { is_answer(result, typed, self) }
+    if succeeds { is_answer(result, old self, typed, self) }
   }
 
   // Any other line is skipped, or else is a mistake.
   claim if command.parse(line) returns none {
-    succeeds and result == "" and identical(self, old self)
+    succeeds and result == Reply { text: "" } and identical(self, old self)
   }
 
   claim if succeeds { command.parse(line) succeeds }
 
-  typed = command.parse(line) else return ""
+  typed = command.parse(line) else return Reply { text: "" }
   @run(typed) catch NoSuchBend(missing) {
     fail Mistake { message: "there's no bend {bend_name(missing.number)}" }
   }
@@ -76,14 +79,7 @@ spec fn is_outcome(before: Session, typed: Command, after: Session) -> Bool {
   keeps_names = now.next_number == was.next_number
   keeps_bends = keeps_names and identical(now.bends, was.bends)
 
-  counts_parts = if typed is :new and not is_sound(before) {
-    after.failed_parts
-      == before.failed_parts + [if is_refused(before) { Fault.refused } else { Fault.half_made }]
-  } else {
-    after.failed_parts == before.failed_parts
-  }
-
-  counts_parts and after.has_quit == (before.has_quit or typed is :quit) and match typed {
+  after.has_quit == (before.has_quit or typed is :quit) and match typed {
     :thickness(thickness) =>
       keeps_bends and (now.thickness, now.punch, now.die) == (some(thickness), was.punch, was.die)
     :punch(name) => keeps_bends
@@ -108,6 +104,11 @@ spec fn is_outcome(before: Session, typed: Command, after: Session) -> Bool {
   }
 }
 
+// A part that isn't sound is refused, or else it's half made.
+spec fn is_fault_of(session: Session, fault: Fault?) -> Bool {
+  (fault is none) == is_sound(session) and (fault is some(:refused)) == is_refused(session)
+}
+
 // The part is empty, or else it's finished and every bend can be reached.
 pub spec fn is_sound(session: Session) -> Bool {
   has_all_or_nothing(session.setup) and not is_refused(session)
@@ -127,13 +128,14 @@ spec fn is_refused(session: Session) -> Bool {
 }
 
 // Every edit, and `show`, is answered with the setup as it is afterward. No other answer depends on
-// the setup, so none can have a position in it.
-spec fn is_answer(text: Str, typed: Command, session: Session) -> Bool {
+// the setup, so none can have a position in it. Only `new` tells of a part that failed.
+spec fn is_answer(reply: Reply, before: Session, typed: Command, after: Session) -> Bool {
   match typed {
-    :tools => text == report.tools(session.shop)
-    :help => text == report.help()
-    :quit => text == ""
-    else => is_report(text, session)
+    :tools => reply == Reply { text: report.tools(after.shop) }
+    :help => reply == Reply { text: report.help() }
+    :quit => reply == Reply { text: "" }
+    :new => is_report(reply.text, after) and is_fault_of(before, reply.failed_part)
+    else => is_report(reply.text, after) and reply.failed_part is none
   }
 }
 
@@ -156,10 +158,10 @@ spec fn is_report(text: Str, session: Session) -> Bool {
   }
 }
 
-fn Session.run(edit self, typed: Command) -> Text {
+fn Session.run(edit self, typed: Command) -> Reply {
   claim succeeds == is_possible(old self, typed)
   claim if succeeds { is_outcome(old self, typed, self) } else { identical(self, old self) }
-  claim if succeeds { is_answer(result, typed, self) }
+  claim if succeeds { is_answer(result, old self, typed, self) }
 
   match typed {
     :thickness(thickness) => @setup.thickness = thickness
@@ -177,19 +179,20 @@ fn Session.run(edit self, typed: Command) -> Text {
       fail Mistake { message: "an order has to name every bend once" }
     }
     :new => {
-      if @fault() is some(fault) { @failed_parts.push(fault) }
+      failed_part = @fault()
       @setup = Setup.new()
+      return Reply { text: @describe(), failed_part }
     }
     :show => {}
-    :tools => return report.tools(@shop)
-    :help => return report.help()
+    :tools => return Reply { text: report.tools(@shop) }
+    :help => return Reply { text: report.help() }
     :quit => {
       @has_quit = true
-      return ""
+      return Reply { text: "" }
     }
   }
 
-  @describe()
+  Reply { text: @describe() }
 }
 
 fn no_such_tool(kind: Str, name: Str) -> Mistake {
@@ -228,8 +231,7 @@ pub fn Session.first_refused(self) -> BendNumber? {
 
 // Returns none if the part is empty, or has its positions.
 pub fn Session.fault(self) -> Fault? {
-  claim (result is none) == is_sound(self)
-  claim (result is some(:refused)) == is_refused(self)
+  claim is_fault_of(self, result)
 
   if @setup.is_half_made() { return :half_made }
   if @first_refused() is none { none } else { :refused }
@@ -263,7 +265,7 @@ pub fn flange_line_moves_one_x(
     typed is some(:flange(number, _)) and command.spells_name(name, number)
   }
 
-  _ = session.answer(line) catch _ { "" }
+  _ = session.answer(line) catch _ { Reply { text: "" } }
   prove session.setup.bends.get(watched) is some(now)
     and was.setup.bends.get(watched) is some(then)
     and now.angle == then.angle

@@ -13,9 +13,9 @@ fn last_line(lines: [Str]) -> Text {
 
 test "the console says what it still needs, in any order" {
   var session = Session.new(sample_shop())
-  expect session.answer("show") == "Still needed: thickness, punch, die, bend.\n"
-  expect session.answer("die v16") == "Still needed: thickness, punch, bend.\n"
-  expect session.answer("bend 90 50 outside") == """
+  expect session.answer("show").text == "Still needed: thickness, punch, die, bend.\n"
+  expect session.answer("die v16").text == "Still needed: thickness, punch, bend.\n"
+  expect session.answer("bend 90 50 outside").text == """
     step  bend  angle  flange (mm)  side     lift (mm)
        1  B1       90           50  outside          0
     Still needed: thickness, punch.
@@ -25,7 +25,7 @@ test "the console says what it still needs, in any order" {
 
 test "each bend gets its X and R in micrometres" {
   var session = session_after(["bend 90 50 outside", "bend 90 48 inside"])
-  expect session.answer("bend 135 50 outside lift 2.5") == """
+  expect session.answer("bend 135 50 outside lift 2.5").text == """
     2 mm sheet, punch P88-R0.8, die V16
     step  bend  angle  flange (mm)  side     lift (mm)  X (µm)  R (µm)
        1  B1       90           50  outside          0   48003  101000
@@ -37,7 +37,7 @@ test "each bend gets its X and R in micrometres" {
 
 test "change replaces the whole bend, and no other" {
   var session = session_after(["bend 90 20 outside lift 3", "bend 90 30 outside lift 1"])
-  expect session.answer("change B1 135 49.172 inside") == """
+  expect session.answer("change B1 135 49.172 inside").text == """
     2 mm sheet, punch P88-R0.8, die V16
     step  bend  angle  flange (mm)  side     lift (mm)  X (µm)  R (µm)
        1  B1      135       49.172  inside           0   49393  101000
@@ -48,7 +48,7 @@ test "change replaces the whole bend, and no other" {
 
 test "a refused setup has no positions until every bend is mended" {
   var session = session_after(["bend 90 700 outside", "bend 90 50 outside"])
-  expect session.answer("bend 90 50 outside lift -3") == """
+  expect session.answer("bend 90 50 outside lift -3").text == """
     2 mm sheet, punch P88-R0.8, die V16
     step  bend  angle  flange (mm)  side     lift (mm)
        1  B1       90          700  outside          0
@@ -58,8 +58,8 @@ test "a refused setup has no positions until every bend is mended" {
     Refused: B3 needs R 98000 µm, below the die's shoulder at 100000 µm.
 
     """
-  expect not session.answer("flange B1 70 outside").contains("X (µm)")
-  expect session.answer("remove B3").contains("68003")
+  expect not session.answer("flange B1 70 outside").text.contains("X (µm)")
+  expect session.answer("remove B3").text.contains("68003")
 }
 
 test "each of the other refusals gives its reason" {
@@ -81,7 +81,7 @@ test "each of the other refusals gives its reason" {
 test "with a resolution, X and R are rounded, and what was typed isn't" {
   var session =
     session_after(["bend 90 50.004 outside", "bend 90 48.004 inside"], stepped_shop(0.01, 0.5))
-  expect session.answer("bend 135 50 outside lift 2.3") == """
+  expect session.answer("bend 135 50 outside lift 2.3").text == """
     2 mm sheet, punch P88-R0.8, die V16
     step  bend  angle  flange (mm)  side     lift (mm)  X (µm)  R (µm)
        1  B1       90       50.004  outside          0   48010  101000
@@ -93,7 +93,7 @@ test "with a resolution, X and R are rounded, and what was typed isn't" {
 
 test "a bend that only its rounding takes past a limit is refused, and the refusal says so" {
   var session = session_after(["bend 90 50 outside"], stepped_shop(0.01, 0.3))
-  expect session.answer("bend 90 50 outside lift -1") == """
+  expect session.answer("bend 90 50 outside lift -1").text == """
     2 mm sheet, punch P88-R0.8, die V16
     step  bend  angle  flange (mm)  side     lift (mm)
        1  B1       90           50  outside          0
@@ -134,9 +134,10 @@ test "a bend can't start at itself, or at one that isn't there" {
 test "flange keeps a bend's from, and change drops it" {
   web: [Str] = ["bend 90 30 outside", "bend 90 100 outside from B1 lift 1"]
   var session = session_after(web)
-  expect session.answer("flange B2 96 inside")
+  expect session.answer("flange B2 96 inside").text
     .ends_with(" inside from B1          1   98003  105560\n")
-  expect session.answer("change B2 90 96 inside").ends_with(" inside           0   96003  101000\n")
+  expect session.answer("change B2 90 96 inside").text
+    .ends_with(" inside           0   96003  101000\n")
 }
 
 test "a bend can't be removed while others start at it, and each of them is named" {
@@ -161,7 +162,7 @@ test "a bend can't be removed while others start at it, and each of them is name
 test "a table shows from while the setup is unfinished" {
   var session = Session.new(sample_shop())
   _ = session.answer("bend 90 30 outside")
-  expect session.answer("bend 90 96 inside from B1") == """
+  expect session.answer("bend 90 96 inside from B1").text == """
     step  bend  angle  flange (mm)  side            lift (mm)
        1  B1       90           30  outside                 0
        2  B2       90           96  inside from B1          0
@@ -174,15 +175,27 @@ test "a new part starts from nothing" {
   expect session_after(["bend 90 50 outside", "new"]) == Session.new(sample_shop())
 }
 
+test "new tells what was wrong with the part that it ends, and only once" {
+  (line, fault) = each(
+    ("bend 90 50 outside", none),
+    ("bend 90 700 outside", some(Fault.refused)),
+    ("show", some(Fault.half_made)),
+  )
+  var session = session_after([])
+  expect session.answer(line).failed_part is none
+  expect session.answer("new").failed_part == fault
+  expect session.answer("new").failed_part is none
+}
+
 test "tools ends with one more line if the shop has a resolution" {
   var plain = Session.new(sample_shop()), stepped = Session.new(stepped_shop(0.01, 0.5))
-  expect stepped.answer("tools")
-    == plain.answer("tools") + "Its resolution is 10 µm in X, and 500 µm in R.\n"
+  expect stepped.answer("tools").text
+    == plain.answer("tools").text + "Its resolution is 10 µm in X, and 500 µm in R.\n"
 }
 
 test "help lists every command, and fits in 80 columns" {
   var session = session_after([])
-  help = session.answer("help")
+  help = session.answer("help").text
   expect command.Verb.all.all(verb => help.contains(verb.usage()))
   expect help.contains("With from B1")
   expect help.lines().all(line => line.size <= 80)
@@ -190,7 +203,7 @@ test "help lists every command, and fits in 80 columns" {
 
 test "a bend takes its name and its position with it to a new step" {
   var session = session_after(["bend 90 20 outside", "bend 90 30 outside lift 1", "order B2 B1"])
-  expect session.answer("flange B1 25 outside") == """
+  expect session.answer("flange B1 25 outside").text == """
     2 mm sheet, punch P88-R0.8, die V16
     step  bend  angle  flange (mm)  side     lift (mm)  X (µm)  R (µm)
        1  B2       90           30  outside          1   28003  102000

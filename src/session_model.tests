@@ -276,7 +276,7 @@ fn expect_same_answer(edit session: Session, edit model: Model, step: Edit) {
     "show"
   }
 
-  answer = session.answer(typed)
+  answer = session.answer(typed).text
   expect answer.lines().map(line => line.words().list().join(" ")) == model.answer()
 }
 
