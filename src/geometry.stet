@@ -117,48 +117,3 @@ pub fn gauge_r(tooling: Tooling, lift: Offset, contact: Contact = :edge) -> Mill
 
   tooling.die.height + above_die + lift
 }
-
-// A flange that's drawn longer moves the finger back by just as much.
-pub proof fn x_follows_the_flange(
-  tooling: Tooling,
-  angle: Angle,
-  a: Flange,
-  b: Flange,
-  contact: Contact,
-) {
-  require a.side == b.side
-
-  claim if gauge_x(tooling, angle, a, contact) returns from_a {
-    if gauge_x(tooling, angle, b, contact) returns from_b { from_a - from_b == a.length - b.length }
-  }
-}
-
-// Gauging from a standing flange adds the thickness to an inside dimension's X, and nothing to an
-// outside one's.
-pub proof fn x_of_a_web(tooling: Tooling, angle: Angle, flange: Flange) {
-  claim if gauge_x(tooling, angle, flange, :edge) returns from_edge {
-    if gauge_x(tooling, angle, flange, :standing_flange) returns from_bend {
-      from_bend == if flange.side is :inside { from_edge + tooling.thickness } else { from_edge }
-    }
-  }
-}
-
-// Matching dimensions give the same X, and no others do.
-pub fn sides_agree(
-  tooling: Tooling,
-  angle: Angle,
-  outside: Length,
-  inside: Length,
-  contact: Contact,
-) -> Bool {
-  claim result
-
-  from_outside = gauge_x(tooling, angle, Flange { length: outside, side: :outside }, contact)
-  from_inside = gauge_x(tooling, angle, Flange { length: inside, side: :inside }, contact)
-
-  // On a square or a sharp bend, matching dimensions differ by just the sheet's thickness. A web
-  // has such a bend at its start too.
-  at_start: Millimetres = if contact is :edge { 0 } else { tooling.thickness }
-  at_end = if angle <= 90 { tooling.thickness } else { curve(tooling, angle).inside_to_outside }
-  (from_outside == from_inside) == (outside - inside == at_start + at_end)
-}

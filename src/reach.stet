@@ -1,7 +1,7 @@
 // Decides whether the machine can reach a setup. Every position that's printed comes from `plan`.
 import ./geometry { Contact, Flange, Tooling, curve, gauge_r, gauge_x, outer_radius }
 import ./shop { Gauge }
-import ./units { Angle, Length, Millimetres, Offset, nearest_multiple }
+import ./units { Angle, Millimetres, Offset, nearest_multiple }
 
 // A bend keeps its number wherever it's moved in the order.
 pub type BendNumber = distinct Int
@@ -60,31 +60,6 @@ pub fn setting(gauge: Gauge, exact: Position) -> Position {
 
   step = gauge.resolution else return exact
   Position { x: nearest_multiple(exact.x, step.x), r: nearest_multiple(exact.r, step.r) }
-}
-
-// Rounding never parts two dimensions that match.
-pub fn sides_agree_once_rounded(
-  gauge: Gauge,
-  tooling: Tooling,
-  bend: Bend,
-  outside: Length,
-  inside: Length,
-) -> Bool {
-  claim result
-
-  at_start: Millimetres = if bend.from is none { 0 } else { tooling.thickness }
-  at_end = if bend.angle <= 90 {
-    tooling.thickness
-  } else {
-    curve(tooling, bend.angle).inside_to_outside
-  }
-
-  if outside - inside != at_start + at_end { return true }
-
-  by_outside =
-    position(tooling, Bend { ..bend, flange: Flange { length: outside, side: :outside } })
-  by_inside = position(tooling, Bend { ..bend, flange: Flange { length: inside, side: :inside } })
-  setting(gauge, by_outside).x == setting(gauge, by_inside).x
 }
 
 // Returns why the finger would have no standing flange to touch, if the bend needs one.

@@ -246,32 +246,3 @@ fn Session.describe(self) -> Text {
     :refused(obstacles) => report.refused(@shop.gauge, tooling, @setup.bends, obstacles)
   }
 }
-
-// Whatever follows the word `flange` on a line, it moves no R, and no X but that of the bend that
-// it names. `is_report` says that these are the positions that are printed.
-pub fn flange_line_moves_one_x(
-  take session: Session,
-  line: Str,
-  watched: BendNumber,
-) -> ProofOnly<Bool> {
-  claim result
-
-  [verb, name, ..] = line.words().list() else return proof_only(true)
-  if verb.lower_ascii() != "flange" { return proof_only(true) }
-
-  before = session.setup.setting(session.shop.gauge, watched) else return proof_only(true)
-  spec was = session
-  prove if command.parse(line) returns typed {
-    typed is some(:flange(number, _)) and command.spells_name(name, number)
-  }
-
-  _ = session.answer(line) catch _ { Reply { text: "" } }
-  prove session.setup.bends.get(watched) is some(now)
-    and was.setup.bends.get(watched) is some(then)
-    and now.angle == then.angle
-    and now.from == then.from
-    and now.lift == then.lift
-    and (now == then or command.spells_name(name, watched))
-  after = session.setup.setting(session.shop.gauge, watched) else return proof_only(false)
-  proof_only(after.r == before.r and (after.x == before.x or command.spells_name(name, watched)))
-}

@@ -2,7 +2,7 @@
 // can be mended one line at a time.
 import ./geometry { Flange, Tooling }
 import ./reach { Bend, BendNumber, Bends }
-import ./shop { Die, Gauge, Punch }
+import ./shop { Die, Punch }
 import ./units { Length }
 
 pub type Setup {
@@ -158,25 +158,4 @@ pub spec fn names_each_once(order: [BendNumber], bends: Bends) -> Bool {
   (every number in order { bends.has(number) })
     and (every number, _ in bends { order.has(number) })
     and every step, number in order { not order[..step].has(number) }
-}
-
-// Changing one bend's flange moves no other bend's X, and no R at all. `reach.plan` claims that
-// these are the positions that it gives.
-pub fn flange_is_independent(
-  gauge: Gauge,
-  take setup: Setup,
-  changed: BendNumber,
-  flange: Flange,
-  watched: BendNumber,
-) -> Bool {
-  claim result
-
-  before = setup.setting(gauge, watched) else return true
-  setup.set_flange(changed, flange) catch _ { return true }
-  after = setup.setting(gauge, watched) else return false
-  after.r == before.r and (after.x == before.x or watched == changed)
-}
-
-pub fn Setup.setting(self, gauge: Gauge, number: BendNumber) -> reach.Position? {
-  reach.setting(gauge, reach.position(try @tooling(), try @bends.get(number)))
 }

@@ -35,7 +35,9 @@ test "a changed bend keeps its number and its place" {
 test "a new flange moves its own X" {
   var setup = three_bends()
   setup.set_flange(2, Flange { length: 60, side: :inside })
-  expect setup.setting(sample_shop().gauge, 2) == reach.Position { x: 60.003, r: 106 }
+  :ready(positions) =
+    reach.plan(sample_shop().gauge, sample_tooling(), setup.bends) else panic("it's in reach")
+  expect positions[BendNumber(2)] == reach.Position { x: 60.003, r: 106 }
 }
 
 test "a bend that isn't there can't be edited" {
