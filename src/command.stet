@@ -1,6 +1,5 @@
 // The lines that an operator can type.
-import ./geometry { Flange, Side }
-import ./reach { Bend, BendNumber }
+import ./geometry { Bend, BendNumber, Flange, Side }
 import ./units { Length, Offset, as_typed, spells_angle, spells_length }
 
 pub table Verb | arguments: Str           | purpose: Str {

@@ -10,8 +10,12 @@ pub type Side = outside | inside
 
 pub data Flange { length: Length, side: Side }
 
-// What the finger touches: the sheet's edge, or the outer face of an earlier bend's flange.
-pub type Contact = edge | standing_flange
+// A bend keeps its number wherever it's moved in the order.
+pub type BendNumber = distinct Int
+
+// The flange starts at the bend `from`, whose outer face stands against the finger, or else at the
+// sheet's edge. `lift` raises the finger, or lowers it if it's negative.
+pub data Bend { angle: Angle, flange: Flange, from: BendNumber? = none, lift: Offset = 0 }
 
 // The dimensions of a bend's curve, each to the nearest micrometre.
 pub data Curve {
@@ -77,43 +81,46 @@ pub fn outer_radius(tooling: Tooling) -> Millimetres {
 
 // X is the distance from the die's centre line to the finger. From an edge, that's the flange's
 // flat length.
-pub fn gauge_x(
-  tooling: Tooling,
-  angle: Angle,
-  flange: Flange,
-  contact: Contact = :edge,
-) -> Millimetres {
-  bend = curve(tooling, angle)
-  outside = match (flange.side, contact) {
+pub fn gauge_x(tooling: Tooling, bend: Bend) -> Millimetres {
+  (flange, shape) = (bend.flange, curve(tooling, bend.angle))
+  outside = match (flange.side, bend.from) {
     (:outside, _) => flange.length
-    (:inside, :edge) => flange.length + bend.inside_to_outside
+    (:inside, none) => flange.length + shape.inside_to_outside
 
     // The dimension starts at the inner face, and the finger is against the outer one.
-    (:inside, :standing_flange) => tooling.thickness + flange.length + bend.inside_to_outside
+    (:inside, some(_)) => tooling.thickness + flange.length + shape.inside_to_outside
   }
 
-  outside - bend.half_deduction
+  outside - shape.half_deduction
+}
+
+// The flange has to pass the die's rear shoulder, and still reach it once it's been drawn in. An
+// earlier bend's curve can't rest there, so it doesn't count. `shape` is this bend's curve.
+pub fn shortest_x(tooling: Tooling, bend: Bend, shape: Curve) -> Millimetres {
+  past_shoulder = tooling.die.opening.div(2, :down) + 0.001
+  from_edge = max(past_shoulder, shape.half_allowance + shape.leg_in_die)
+  if bend.from is none { from_edge } else { from_edge + outer_radius(tooling) }
 }
 
 // R is the height above the table at which the finger touches the sheet. With no lift, that's the
 // middle of the edge of a sheet that lies on the die, or where a standing flange's curve ends.
-pub fn gauge_r(tooling: Tooling, lift: Offset, contact: Contact = :edge) -> Millimetres {
+pub fn gauge_r(tooling: Tooling, bend: Bend) -> Millimetres {
   // If the middle falls between two micrometres, the finger takes the upper one.
-  claim if contact is :edge {
-    tooling.thickness <= (result - lift - tooling.die.height) * 2 <= tooling.thickness + 0.001
+  claim if bend.from is none {
+    tooling.thickness <= (result - bend.lift - tooling.die.height) * 2 <= tooling.thickness + 0.001
   }
 
-  claim if contact is :standing_flange {
-    result == tooling.die.height + outer_radius(tooling) + lift
+  claim if bend.from is not none {
+    result == tooling.die.height + outer_radius(tooling) + bend.lift
   }
 
   // However thin the sheet is, only a negative lift can bring the finger down to the shoulder.
-  claim if lift >= 0 { result > tooling.die.height }
+  claim if bend.lift >= 0 { result > tooling.die.height }
 
-  above_die = match contact {
-    :edge => tooling.thickness.div(2, :half_up)
-    :standing_flange => outer_radius(tooling)
+  above_die = match bend.from {
+    none => tooling.thickness.div(2, :half_up)
+    some(_) => outer_radius(tooling)
   }
 
-  tooling.die.height + above_die + lift
+  tooling.die.height + above_die + bend.lift
 }

@@ -8,22 +8,30 @@ fn tooling_for(thickness: Length, opening: Length = 16, radius: Length = 0.8) ->
   }
 }
 
-fn outside(length: Length) -> Flange { Flange { length, side: :outside } }
-fn inside(length: Length) -> Flange { Flange { length, side: :inside } }
+fn outside(length: Length, angle: Angle = 90) -> Bend {
+  Bend { angle, flange: Flange { length, side: :outside } }
+}
+
+fn inside(length: Length, angle: Angle = 90) -> Bend {
+  Bend { angle, flange: Flange { length, side: :inside } }
+}
+
+fn web(bend: Bend) -> Bend { Bend { ..bend, from: 1 } }
+fn lifted(lift: Offset) -> Bend { Bend { ..outside(50), lift } }
 
 // The expected values come from the standard's formulas for the compensation value, by calculator.
 test "2 mm in a 16 mm die" {
   tooling = tooling_for(2)
-  expect gauge_x(tooling, 90, outside(50)) == 48.003
-  expect gauge_x(tooling, 90, inside(48)) == 48.003
-  expect gauge_x(tooling, 135, outside(50)) == 49.393
-  expect gauge_x(tooling, 135, inside(49.172)) == 49.393
-  expect gauge_x(tooling, 45, outside(50)) == 49.285
-  expect gauge_x(tooling, 45, inside(48)) == 49.285
+  expect gauge_x(tooling, outside(50)) == 48.003
+  expect gauge_x(tooling, inside(48)) == 48.003
+  expect gauge_x(tooling, outside(50, angle: 135)) == 49.393
+  expect gauge_x(tooling, inside(49.172, angle: 135)) == 49.393
+  expect gauge_x(tooling, outside(50, angle: 45)) == 49.285
+  expect gauge_x(tooling, inside(48, angle: 45)) == 49.285
 }
 
 // A wide punch sets the radius, and past five thicknesses the middle of the sheet keeps its length.
-expect gauge_x(tooling_for(1, opening: 40, radius: 10), 90, outside(50)) == 47.247
+expect gauge_x(tooling_for(1, opening: 40, radius: 10), outside(50)) == 47.247
 
 // Returns inside to outside, half deduction, half allowance and width, in micrometres.
 fn dimensions(thickness: Length, opening: Length, radius: Length, angle: Angle) -> [Int; 4] {
@@ -57,18 +65,18 @@ test "in thick plate, the layer that keeps its length stops at the inner face" {
   expect dimensions(60, 16, 0.8, 170) == [5249, 5250, 223, 10_905]
 }
 
-expect gauge_r(tooling_for(2), 0) == 101
-expect gauge_r(tooling_for(1.5), -0.25) == 100.5
-expect gauge_r(tooling_for(1.519), 0) == 100.76
-expect gauge_r(tooling_for(0.001), 0) == 100.001
+expect gauge_r(tooling_for(2), lifted(0)) == 101
+expect gauge_r(tooling_for(1.5), lifted(-0.25)) == 100.5
+expect gauge_r(tooling_for(1.519), lifted(0)) == 100.76
+expect gauge_r(tooling_for(0.001), lifted(0)) == 100.001
 
 test "a 2 mm channel's web has the same X from either side" {
-  expect gauge_x(tooling_for(2), 90, each(outside(100), inside(96)), :standing_flange) == 98.003
+  expect gauge_x(tooling_for(2), web(each(outside(100), inside(96)))) == 98.003
 }
 
-expect gauge_r(tooling_for(2), 0, :standing_flange) == 104.56
-expect gauge_r(tooling_for(2), 2.5, :standing_flange) == 107.06
-expect gauge_r(tooling_for(1.5, radius: 3), 0, :standing_flange) == 104.5
+expect gauge_r(tooling_for(2), web(lifted(0))) == 104.56
+expect gauge_r(tooling_for(2), web(lifted(2.5))) == 107.06
+expect gauge_r(tooling_for(1.5, radius: 3), web(lifted(0))) == 104.5
 
 // These dies give inside radii of 2.56048 and 2.56064 mm.
 expect outer_radius(tooling_for(2, opening: 16.003)) == 4.56
@@ -105,8 +113,8 @@ test "either face of a drawn part gives its flat length" (
   flat = straight + arc / 2.0
 
   // Each rounding is half a micrometre at most: the drawing's, and then one or two of the code's.
-  from_outside = gauge_x(tooling, angle, outside(measure_face(straight, radius + sheet, angle)))
-  from_inside = gauge_x(tooling, angle, inside(measure_face(straight, radius, angle)))
+  from_outside = gauge_x(tooling, outside(measure_face(straight, radius + sheet, angle), angle))
+  from_inside = gauge_x(tooling, inside(measure_face(straight, radius, angle), angle))
   expect (F64(from_outside) - flat).abs() <= 0.001
   expect (F64(from_inside) - flat).abs() <= 0.0015
 }
@@ -124,7 +132,7 @@ test "either face of a drawn web puts the finger against the earlier bend's oute
   to_finger = F64(curve(tooling, angle).half_allowance) + straight + dimension_end(outer, earlier)
   for (side, radius) in [(Side.outside, outer), (Side.inside, inner)] {
     length = measure_face(dimension_end(radius, earlier) + straight, radius, angle)
-    x = gauge_x(tooling, angle, Flange { length, side }, :standing_flange)
+    x = gauge_x(tooling, web(Bend { angle, flange: Flange { length, side } }))
 
     // Up to four roundings: the drawing's, half the curve's length, and two of the code's.
     expect (F64(x) - to_finger).abs() <= 0.002
@@ -172,6 +180,6 @@ fn is_nearest(rounded: Millimetres, exact: F64) -> Bool { (F64(rounded) - exact)
 test "the extremes of every input have an answer" {
   tooling = tooling_for(each(0.001, 1_000_000), each(0.001, 1_000_000), each(0.001, 1_000_000))
   angle: Angle = each(0.01, 90, 90.01, 179.99)
-  expect gauge_x(tooling, angle, inside(1_000_000)) >= gauge_x(tooling, angle, outside(1_000_000))
-  expect gauge_r(tooling, 1_000_000, :standing_flange) > gauge_r(tooling, 1_000_000, :edge)
+  expect gauge_x(tooling, inside(1_000_000, angle)) >= gauge_x(tooling, outside(1_000_000, angle))
+  expect gauge_r(tooling, web(lifted(1_000_000))) > gauge_r(tooling, lifted(1_000_000))
 }

@@ -6,8 +6,9 @@ import terminal
 import extra/prompt
 import ./command { Mistake, Verb, bend_name }
 import ./completion
+import ./geometry { Bend, BendNumber }
 import ./menu { Choice }
-import ./reach { Bend, BendNumber, Bends }
+import ./reach { Bends }
 import ./session { Session }
 
 // Fails with NoTerminal, before it has read anything, if the terminal can't be drawn on.

@@ -2,11 +2,11 @@
 // ever runs, and nothing imports it. `is_report` in session.stet says that what's printed is the
 // `setting` of each bend's `position`.
 import ./command { spells_name }
-import ./geometry { Contact, Flange, Side, Tooling, curve, gauge_x }
-import ./reach { Bend, BendNumber, Position, position, setting }
+import ./geometry { Bend, BendNumber, Flange, Side, Tooling, curve, gauge_x }
+import ./reach { Position, position, setting }
 import ./session { Reply, Session }
 import ./shop { Gauge }
-import ./units { Angle, Length }
+import ./units { Length }
 
 // An outside and an inside dimension give the same X just when they match, and rounding never parts
 // two that do.
@@ -43,26 +43,21 @@ spec fn dimensions_match(tooling: Tooling, bend: Bend, outside: Length, inside: 
 }
 
 // A flange that's drawn longer moves the finger back by just as much.
-pub proof fn x_follows_the_flange(
-  tooling: Tooling,
-  angle: Angle,
-  a: Flange,
-  b: Flange,
-  contact: Contact,
-) {
-  require a.side == b.side
-
-  claim if gauge_x(tooling, angle, a, contact) returns from_a {
-    if gauge_x(tooling, angle, b, contact) returns from_b { from_a - from_b == a.length - b.length }
+pub proof fn x_follows_the_flange(tooling: Tooling, bend: Bend, length: Length) {
+  claim if gauge_x(tooling, bend) returns before {
+    if gauge_x(tooling, with_flange(bend, length, bend.flange.side)) returns after {
+      after - before == length - bend.flange.length
+    }
   }
 }
 
 // Gauging from a standing flange adds the thickness to an inside dimension's X, and nothing to an
 // outside one's.
-pub proof fn x_of_a_web(tooling: Tooling, angle: Angle, flange: Flange) {
-  claim if gauge_x(tooling, angle, flange, :edge) returns from_edge {
-    if gauge_x(tooling, angle, flange, :standing_flange) returns from_bend {
-      from_bend == if flange.side is :inside { from_edge + tooling.thickness } else { from_edge }
+pub proof fn x_of_a_web(tooling: Tooling, bend: Bend, start: BendNumber) {
+  claim if gauge_x(tooling, Bend { ..bend, from: none }) returns from_edge {
+    if gauge_x(tooling, Bend { ..bend, from: start }) returns from_bend {
+      from_bend
+        == if bend.flange.side is :inside { from_edge + tooling.thickness } else { from_edge }
     }
   }
 }

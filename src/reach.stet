@@ -1,14 +1,7 @@
 // Decides whether the machine can reach a setup. Every position that's printed comes from `plan`.
-import ./geometry { Contact, Flange, Tooling, curve, gauge_r, gauge_x, outer_radius }
+import ./geometry { Bend, BendNumber, Tooling, curve, gauge_r, gauge_x, outer_radius, shortest_x }
 import ./shop { Gauge }
-import ./units { Angle, Millimetres, Offset, nearest_multiple }
-
-// A bend keeps its number wherever it's moved in the order.
-pub type BendNumber = distinct Int
-
-// The flange starts at the bend `from`, or else at the sheet's edge. `lift` raises the finger, or
-// lowers it if it's negative.
-pub data Bend { angle: Angle, flange: Flange, from: BendNumber? = none, lift: Offset = 0 }
+import ./units { Millimetres, nearest_multiple }
 
 // A part's bends, in the order that they're made.
 pub type Bends = Map<BendNumber, Bend>
@@ -32,19 +25,9 @@ pub type Plan = ready(Map<BendNumber, Position>) | refused(Map<BendNumber, Obsta
 // Where the finger would have to be, whether or not it can get there.
 pub fn position(tooling: Tooling, bend: Bend) -> Position {
   // The other claims take their positions from here, so this ties them to the geometry's.
-  claim if bend.from is none {
-    result.x == gauge_x(tooling, bend.angle, bend.flange, :edge)
-      and result.r == gauge_r(tooling, bend.lift, :edge)
-  } else {
-    result.x == gauge_x(tooling, bend.angle, bend.flange, :standing_flange)
-      and result.r == gauge_r(tooling, bend.lift, :standing_flange)
-  }
+  claim result.x == gauge_x(tooling, bend) and result.r == gauge_r(tooling, bend)
 
-  contact: Contact = if bend.from is none { :edge } else { :standing_flange }
-  Position {
-    x: gauge_x(tooling, bend.angle, bend.flange, contact),
-    r: gauge_r(tooling, bend.lift, contact),
-  }
+  Position { x: gauge_x(tooling, bend), r: gauge_r(tooling, bend) }
 }
 
 // The nearest position that the gauge can be set to, whether or not it's within the travel.
@@ -84,10 +67,7 @@ fn obstacle(gauge: Gauge, tooling: Tooling, bend: Bend, at: Position) -> Obstacl
   shape = curve(tooling, bend.angle)
   if shape.width > tooling.die.opening { return :wider_than_die(shape.width) }
 
-  // The flange has to pass the die's rear shoulder, and still reach it once it's been drawn in.
-  // An earlier bend's curve can't rest there, so it doesn't count.
-  flat = max(tooling.die.opening.div(2, :down) + 0.001, shape.half_allowance + shape.leg_in_die)
-  shortest = if bend.from is none { flat } else { flat + outer_radius(tooling) }
+  shortest = shortest_x(tooling, bend, shape)
   if at.x < shortest { return :flange_too_short(at.x, shortest) }
   if at.r < tooling.die.height { return :below_shoulder(at.r) }
 
@@ -98,6 +78,7 @@ fn obstacle(gauge: Gauge, tooling: Tooling, bend: Bend, at: Position) -> Obstacl
 
 // Rounding can take a position that's just inside a limit to the other side of it.
 fn rounding_obstacle(gauge: Gauge, tooling: Tooling, bend: Bend, rounded: Position) -> Obstacle? {
+  // Nothing was rounded, so this only saves trying the exact position a second time.
   if gauge.resolution is none { return none }
   :once_rounded(try obstacle(gauge, tooling, bend, rounded))
 }
@@ -186,10 +167,11 @@ spec fn is_first_reason_at(
   }
 }
 
+// This is what `shortest_x` is checked against, so it mustn't call that.
 spec fn is_long_enough(tooling: Tooling, bend: Bend, x: Millimetres) -> Bool {
   shape = curve(tooling, bend.angle)
-  flat = if bend.from is none { x } else { x - outer_radius(tooling) }
-  flat * 2 > tooling.die.opening and flat - shape.half_allowance >= shape.leg_in_die
+  flat_length = if bend.from is none { x } else { x - outer_radius(tooling) }
+  flat_length * 2 > tooling.die.opening and flat_length - shape.half_allowance >= shape.leg_in_die
 }
 
 pub fn plan(gauge: Gauge, tooling: Tooling, bends: Bends) -> Plan {

@@ -1,7 +1,7 @@
 import math { pi }
 import ./samples { bend_of, sample_shop, sample_tooling, stepped_shop }
 import ./shop { Die, Punch, Travel }
-import ./units { Length }
+import ./units { Angle, Length }
 
 fn numbered(bends: [Bend]) -> Bends {
   var part = Bends()

@@ -1,8 +1,8 @@
 // The wording and layout of what the console prints. Each text ends with a newline.
 import unicode
 import ./command { Verb, bend_name, side_words }
-import ./geometry { Tooling }
-import ./reach { Bend, BendNumber, Bends, Obstacle, Position, position, setting }
+import ./geometry { Bend, BendNumber, Tooling }
+import ./reach { Bends, Obstacle, Position, position, setting }
 import ./setup { Setup }
 import ./shop { Gauge, Shop, Travel }
 import ./units { Millimetres, as_typed }

@@ -1,6 +1,5 @@
 // What the tests of several modules share.
-import ./geometry { Flange, Tooling }
-import ./reach { Bend, BendNumber }
+import ./geometry { Bend, BendNumber, Flange, Tooling }
 import ./shop { Resolution, Shop }
 import ./units { Angle, Length, Offset, XStep }
 

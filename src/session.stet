@@ -1,6 +1,7 @@
 // Answers one typed line at a time. It uses no ports, so it's the same at a terminal and in a pipe.
 import ./command { Command, Mistake, bend_name }
-import ./reach { Bend, BendNumber, Obstacle, Plan, can_reach, is_first_reason }
+import ./geometry { Bend, BendNumber }
+import ./reach { Obstacle, Plan, can_reach, is_first_reason }
 import ./report
 import ./setup {
   BadOrder, NoSuchBend, Setup, StartsAtItself, StillUsed, is_removed, is_replaced, names_each_once,

@@ -1,7 +1,7 @@
 // What the operator has typed for one part. It's kept even while it can't be reached, so that it
 // can be mended one line at a time.
-import ./geometry { Flange, Tooling }
-import ./reach { Bend, BendNumber, Bends }
+import ./geometry { Bend, BendNumber, Flange, Tooling }
+import ./reach { Bends }
 import ./shop { Die, Punch }
 import ./units { Length }
 

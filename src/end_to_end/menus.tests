@@ -2,11 +2,11 @@
 import unicode
 import server/scenarios { becomes_true }
 import ../command { bend_arguments }
+import ../geometry { Bend, BendNumber }
 import ../main {
   in_example_shop, job_start, one_of_each, open_console, pasted, press, screen, three_bends,
   with_shop,
 }
-import ../reach { Bend, BendNumber }
 
 const down = "\u{1b}[B"
 const up = "\u{1b}[A"
