@@ -34,28 +34,41 @@ pub fn choose(question: Str, choices: [Choice]) -> Size? {
   if ending is :quit { menu.picked } else { none }
 }
 
-// Returns the indexes of the choices to show, in order. Typing always marks the first.
-fn narrow(choices: [Choice], typed: Str) -> List<Size> {
-  claim every index in result { is_named_by(choices[index], typed) }
+// The indexes of the choices to show, in order, and the query that ranked them.
+type Matches { indexes: List<Size>, query: fuzzy.Query }
+
+// Lists the choices whose name holds what's typed, and then ranks them. Typing always marks the
+// first.
+fn narrow(choices: [Choice], typed: Str) -> Matches {
+  claim every index in result.indexes { is_named_by(choices[index], typed) }
 
   // A whole name, in any case, comes before whatever else is listed.
   claim if any choice in choices { name_key(choice.name) == name_key(typed) } {
-    result.first() is some(first) and name_key(choices[first].name) == name_key(typed)
+    result.indexes.first() is some(first) and name_key(choices[first].name) == name_key(typed)
   }
 
-  // The key has no capitals, so the query ignores case, but it spells ß as ss. A name is only
-  // folded to suit if it has to be, since its capitals tell the ranking where its words start.
   key = name_key(typed)
+  name_keys = choices.map(choice => name_key(choice.name))
+  listed = List
+    .filled_by(choices.size, index => Size(index))
+    .filter(index => name_keys[index].contains(key))
+
   query = fuzzy.query(key)
-  names = choices.map(choice => {
-    if query.score(choice.name) is none { name_key(choice.name) } else { choice.name }
+  ranked = best_match_first(choices, listed, query)
+  whole = name_keys.find(key) else return Matches { indexes: ranked, query }
+  Matches { indexes: [whole] + ranked.filter(index => index != whole), query }
+}
+
+// The query is only trusted to rank, since it also matches scattered letters and ignores accents.
+fn best_match_first(choices: [Choice], listed: [Size], query: fuzzy.Query) -> List<Size> {
+  // The query has no capitals, so it ignores case, but it spells ß as ss. A name is only folded to
+  // suit if it has to be, since its capitals tell the ranking where its words start.
+  names = listed.map(index => {
+    name = choices[index].name
+    if query.score(name) is none { name_key(name) } else { name }
   })
 
-  // The query is only trusted to rank, since it also matches scattered letters and ignores accents.
-  ranked = query.best_match_indexes(names, names.size)
-    .filter(index => name_key(choices[index].name).contains(key))
-  named = choices.find_where(choice => name_key(choice.name) == key) else return ranked
-  [named] + ranked.filter(index => index != named)
+  query.best_match_indexes(names, names.size).map(at => listed[at])
 }
 
 // The name holds what was typed, unbroken. A key ignores case, and spaces at either end.
@@ -67,7 +80,7 @@ fn Menu.view(edit self, question: Str, choices: [Choice]) {
   // Whatever the keys are, nothing is picked but a choice whose name holds what was typed.
   claim if old @picked is none and @picked is some(index) { is_named_by(choices[index], @typed) }
 
-  shown = narrow(choices, @typed)
+  Matches { indexes: shown, query } = narrow(choices, @typed)
   ui.intercept_keys(event => {
     match event {
       :key(:up, :plain) | :key(:char('p'), :ctrl) => @move_mark(-1, shown.size)
@@ -84,7 +97,7 @@ fn Menu.view(edit self, question: Str, choices: [Choice]) {
 
     // `shown` is from before the field took its keys, so the pick isn't made from that.
     is_entered = ui.text_input("typed", edit @typed, width: :fit)
-    if is_entered and narrow(choices, @typed).get(@row) is some(index) {
+    if is_entered and narrow(choices, @typed).indexes.get(@row) is some(index) {
       @picked = index
       finish(question, choices[index].label)
     }
@@ -102,7 +115,7 @@ fn Menu.view(edit self, question: Str, choices: [Choice]) {
     takes_focus: false,
     height: :at_most(max_rows),
     row => {
-      draw_choice(choices[shown[row]], @typed, is_marked: row == @row)
+      draw_choice(choices[shown[row]], query, is_marked: row == @row)
     },
   )
 }
@@ -119,9 +132,9 @@ fn finish(question: Str, answer: Str) {
 }
 
 // Underlines the letters that matched.
-fn draw_choice(choice: Choice, typed: Str, is_marked: Bool) {
+fn draw_choice(choice: Choice, query: fuzzy.Query, is_marked: Bool) {
   style = if is_marked { Style { color: :cyan } } else { Style {} }
-  matched = fuzzy.query(name_key(typed)).match_offsets(choice.name)
+  matched = query.match_offsets(choice.name)
   var runs = List<Run>(), offset = 0
   for letter in unicode.graphemes(choice.label) {
     is_match = matched.has(offset)

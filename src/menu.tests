@@ -1,6 +1,6 @@
 fn shown(names: [Str], typed: Str) -> List<Text> {
   choices = names.map(name => Choice { name, label: name })
-  narrow(choices, typed).map(index => choices[index].name)
+  narrow(choices, typed).indexes.map(index => choices[index].name)
 }
 
 expect shown(["V80", "v8", "V16"], "") == ["V80", "v8", "V16"]
@@ -39,6 +39,6 @@ test "a menu lists just the names that hold what's typed, in either case" {
     holding = List
       .filled_by(names.size, at => Size(at))
       .filter(at => plain_names[at].contains(plain_words[index]))
-    expect narrow(choices, "{padding}{typed}{padding}").sorted() == holding
+    expect narrow(choices, "{padding}{typed}{padding}").indexes.sorted() == holding
   }
 }
