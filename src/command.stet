@@ -2,13 +2,15 @@
 import ./geometry { Bend, BendNumber, Flange, Side }
 import ./units { Length, Offset, as_typed, spells_angle, spells_length }
 
+const bend_form = "ANGLE MM outside|inside [from BEND] [lift MM]"
+
 pub table Verb | arguments: Str           | purpose: Str {
   thickness    | "MM"                     | "set the sheet's thickness"
   punch        | "NAME"                   | "pick the punch"
   die          | "NAME"                   | "pick the die"
-  bend         | "ANGLE MM outside|inside [from BEND] [lift MM]" | "add a bend and its flange"
+  bend         | bend_form                | "add a bend and its flange"
   flange       | "BEND MM outside|inside" | "change a bend's flange"
-  change       | "BEND ANGLE MM outside|inside [from BEND] [lift MM]" | "retype a whole bend"
+  change       | "BEND {bend_form}"       | "retype a whole bend"
   remove       | "BEND"                   | "remove a bend"
   order        | "BEND BEND ..."          | "put all the bends in a new order"
   show         | ""                       | "print the positions"

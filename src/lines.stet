@@ -4,8 +4,10 @@ import io
 const ending_bytes = ascii_set("\r\n")
 const byte_order_mark = "\u{feff}"
 
-// Returns the same lines, with LF as every ending.
-pub fn with_lf(text: Str) -> Text { text.replace("\r\n", "\n").replace("\r", "\n") }
+// Returns a whole file's text with no byte order mark, and with LF as every ending.
+pub fn normalized(text: Str) -> Text {
+  text.trim_prefix(byte_order_mark).replace("\r\n", "\n").replace("\r", "\n")
+}
 
 pub unique type LineReader {
   input: io.Reader,

@@ -65,7 +65,7 @@ type Listing {
 
 pub fn parse(text: Str) -> Shop {
   var listing = Listing {}
-  for index, line in lines.with_lf(text.trim_prefix("\u{feff}")).lines() {
+  for index, line in lines.normalized(text).lines() {
     listing.add(line) catch e {
       message = match e {
         BadShop(bad) => bad.message
@@ -91,7 +91,7 @@ fn Listing.add(edit self, line: Str) {
   first = words.first() else return
   if first.starts_with("#") { return }
 
-  kind = LineKind.from_name(first) else return expected("a gauge, a resolution, a punch or a die")
+  kind = LineKind.from_name(first) else fail wrong_form("a gauge, a resolution, a punch or a die")
   match (kind, words[1..]) {
     (:gauge, ["x", x_low, "to", x_high, "r", r_low, "to", r_high]) => {
       if @gauge is not none { fail BadShop { message: "the gauge is listed twice" } }
@@ -114,11 +114,11 @@ fn Listing.add(edit self, line: Str) {
         height: units.parse_length("height", height),
       })
     }
-    else => expected("{kind.name} {kind.arguments}")
+    else => fail wrong_form("{kind.name} {kind.arguments}")
   }
 }
 
-fn expected(form: Str) { fail BadShop { message: "expected {form}" } }
+fn wrong_form(expected: Str) -> BadShop { BadShop { message: "expected {expected}" } }
 
 fn add_tool<T: Owned>(edit tools: Map<Text, T>, name: Str, take tool: T) {
   if name.chars.any(char => char.is_unsafe_to_print()) {

@@ -22,47 +22,38 @@ pub fn BadNumber.message(self) -> Text { "the {@name} must be {@expected}, not \
 pub fn parse_length(name: Str, word: Str) -> Length {
   claim if succeeds { spells_length(word, result) }
 
-  if read_number<Millimetres>(word) is some(number) and Length.of(number) is some(length) {
-    return length
-  }
-
-  fail BadNumber { name, word, expected: "0.001 to 1000000 mm, with up to 3 decimals" }
+  parse_number(name, word, "0.001 to 1000000 mm", (number: Millimetres) => Length.of(number))
 }
 
 pub fn parse_offset(name: Str, word: Str) -> Offset {
   claim if succeeds { spells_length(word, result) }
 
-  if read_number<Millimetres>(word) is some(number) and Offset.of(number) is some(offset) {
-    return offset
-  }
-
-  fail BadNumber { name, word, expected: "-1000000 to 1000000 mm, with up to 3 decimals" }
+  parse_number(name, word, "-1000000 to 1000000 mm", (number: Millimetres) => Offset.of(number))
 }
 
 pub fn parse_x_step(word: Str) -> XStep {
   claim if succeeds { spells_length(word, result) }
 
-  if read_number<Millimetres>(word) is some(number) and XStep.of(number) is some(step) {
-    return step
-  }
-
-  fail BadNumber { name: "X resolution", word, expected: "0.001 to 1 mm, with up to 3 decimals" }
+  parse_number("X resolution", word, "0.001 to 1 mm", (number: Millimetres) => XStep.of(number))
 }
 
 pub fn parse_angle(word: Str) -> Angle {
   claim if succeeds { spells_angle(word, result) }
 
-  if read_number<Degrees>(word) is some(number) and Angle.of(number) is some(angle) { return angle }
-  fail BadNumber { name: "angle", word, expected: "0.01 to 179.99 degrees, with up to 2 decimals" }
+  parse_number("angle", word, "0.01 to 179.99 degrees", (number: Degrees) => Angle.of(number))
 }
 
-// `Decimal.read` alone would take an exponent, and so read the typo 4e2 as 400.
-fn read_number<D: Decimal>(word: Str) -> D? {
-  if word.bytes.all(byte => byte.is_digit() or byte is '.' | '+' | '-') {
-    D.read(word)
-  } else {
-    none
-  }
+// `in_range` returns none for a number that's out of range, and `range` puts that in words.
+fn parse_number<D: Decimal, T: Owned>(
+  name: Str,
+  word: Str,
+  range: Str,
+  in_range: fn(D) -> T?,
+) -> T {
+  // `Decimal.read` alone would take an exponent, and so read the typo 4e2 as 400.
+  is_plain = word.bytes.all(byte => byte.is_digit() or byte is '.' | '+' | '-')
+  if is_plain and D.read(word) is some(number) and in_range(number) is some(value) { return value }
+  fail BadNumber { name, word, expected: "{range}, with up to {D.places} decimals" }
 }
 
 pub spec fn spells_length(word: Str, length: Millimetres) -> Bool {
