@@ -63,12 +63,12 @@ fn answer_pipe(edit session: Session) -> Bool {
 
     line = input.read_line() else break
     reply = session.answer(line) catch Mistake(mistake) {
-      report_at(input.line_number, mistake.message)
+      report_mistake(input.line_number, mistake)
       return false
     }
 
     if reply.failed_part is some(fault) {
-      report_at(input.line_number, "the part that ends here is {fault.words}")
+      io.print_error("line {input.line_number}: the part that ends here is {fault.words}")
       has_failed_part = true
     }
 
@@ -93,7 +93,7 @@ fn answer_plain_terminal(edit session: Session) {
   while not session.has_quit {
     line = input.read_line() else break
     reply = session.answer(line) catch Mistake(mistake) {
-      report_at(input.line_number, mistake.message)
+      report_mistake(input.line_number, mistake)
       continue
     }
 
@@ -101,8 +101,8 @@ fn answer_plain_terminal(edit session: Session) {
   }
 }
 
-fn report_at(line_number: Int, message: Str) {
-  io.print_error("line {line_number}: {printf.replace_control_chars(message)}")
+fn report_mistake(line_number: Int, mistake: Mistake) {
+  io.print_error("line {line_number}: {printf.replace_control_chars(mistake.message)}")
 }
 
 fn report_error(message: Str) -> u8 { io.report(2, "backgauge: {system.unquoted_line(message)}") }
