@@ -73,17 +73,17 @@ Each refused bend gets one reason, which is the first of these that applies at i
   a thickness, a tool or a bend, but is still missing something. One that holds none of those hasn't
   failed, and nor has one that was mended before it ended. At a terminal, `new` reports nothing.
   `new` forgets the thickness and the tools as well as the bends, and nothing is saved between runs.
-- **Mistakes.** A line with a mistake in it, such as an unknown tool, is reported on standard error
-  and dropped. Someone at a terminal carries on after one, even if the terminal can't be drawn on. A
-  paste that the terminal marks stops at a mistake, or at a menu that's left with no choice. The
-  lines of any other paste count as typed one by one.
+- **Mistakes.** A line with a mistake in it, such as an unknown tool or an order that doesn't name
+  every bend once, is reported on standard error and dropped. Someone at a terminal carries on after
+  one, even if the terminal can't be drawn on. A paste that the terminal marks stops at a mistake,
+  or at a menu that's left with no choice. The lines of any other paste count as typed one by one.
 - **Refused edits.** A refused edit isn't a mistake. It's kept, so that a setup can be mended over
   several lines. At a terminal, a line that changes the setup and leaves it refused is followed by
   an offer to edit the refused bend that would be made first, with its `from` and its lift.
 - **`change`.** It replaces the whole bend, so a lift that isn't retyped goes back to 0.
 - **Names.** Commands and names can be typed in either case, on a line or in a menu. A tool's name
-  is one word. A bend keeps its name when it's moved, and a removed bend's name isn't used again
-  until `new`.
+  is one word, and a line needs all of it. A bend keeps its name when it's moved, and a removed
+  bend's name isn't used again until `new`.
 - **Numbers.** On a line or in the shop file, a number is digits with at most one point, and perhaps
   a sign in front, so 4e2 is a bad number. Lengths have up to 3 decimals and go up to a kilometre,
   and angles have up to 2. More decimals are rejected, and never rounded. Zeros at the end don't

@@ -1,8 +1,9 @@
 # Backgauge Setup Console
 
-A console for setting up a press brake. Type the sheet's thickness, the tools and each bend as the
-drawing gives it, in millimetres and degrees. It prints the backgauge's X and R for each bend, in
-micrometres, or refuses the setup and names the bends that can't be reached.
+This is a console for the operator of a press brake. You type the sheet's thickness, the tools and
+each bend as the drawing gives it, in millimetres and degrees. It prints the backgauge's position X
+and the finger's height R for each bend, in micrometres, or it refuses the setup and names the bends
+that can't be reached.
 
 X is measured from the die's centre line, and R from the table. The bend model is DIN 6935 air
 bending, which hasn't been tried on a real machine: read its rules in [NOTES.md](NOTES.md), and
@@ -14,27 +15,33 @@ punch, the die or the machine. It accepts 60 mm plate in a 16 mm die at 170 degr
 
 ## Running it
 
-    stet build
-    tmp/main examples/shop.txt
+Build the console with `stet build`. Then paste this into a shell, in the project's folder:
 
-The file lists the gauge's travel and the shop's punches and dies. Copy
-[examples/shop.txt](examples/shop.txt), whose numbers are made up, and put in your own. Then type:
+```sh
+tmp/main examples/shop.txt <<END | tail -n 5
+thickness 2
+punch P88-R0.8
+die V16
+bend 90 50 outside
+bend 90 48 inside
+bend 135 50 outside lift 2.5
+order B3 B1 B2
+END
+```
 
-    thickness 2
-    punch P88-R0.8
-    die V16
-    bend 90 50 outside
-    bend 90 48 inside
-    bend 135 50 outside lift 2.5
-    order B3 B1 B2
+Each line is answered with the whole setup, so `tail` keeps just the last answer:
 
-Each line is answered with the whole setup, and the last with:
+```
+2 mm sheet, punch P88-R0.8, die V16
+step  bend  angle  flange (mm)  side     lift (mm)  X (µm)  R (µm)
+   1  B3      135           50  outside        2.5   49393  103500
+   2  B1       90           50  outside          0   48003  101000
+   3  B2       90           48  inside           0   48003  101000
+```
 
-    2 mm sheet, punch P88-R0.8, die V16
-    step  bend  angle  flange (mm)  side     lift (mm)  X (µm)  R (µm)
-       1  B3      135           50  outside        2.5   49393  103500
-       2  B1       90           50  outside          0   48003  101000
-       3  B2       90           48  inside           0   48003  101000
+To type the lines yourself, run `tmp/main examples/shop.txt`. That file lists the gauge's travel and
+the shop's punches and dies. Its numbers are made up, so copy
+[examples/shop.txt](examples/shop.txt) and put in your own.
 
 After `flange B1 700 outside`, no positions are printed until that bend is mended:
 
@@ -45,15 +52,16 @@ has a `from`. A lift moves the finger up or down from the middle of that edge. `
 commands.
 
 At a terminal, Tab completes names, `punch`, `die` or `order` alone opens a menu, and a refused bend
-is offered for editing. Typing in a menu lists just the names that hold what you typed. Lines can
-also be piped in, and then they stop at the first mistake. The exit code is 1 if the last setup was
-refused, or if piped input had a mistake or ended any part refused or half made. It's 2 if the shop
-file, the input or the output can't be used.
+is offered for editing. Typing in a menu lists just the names that hold what you typed.
 
-A piped job can have several parts, with `new` between them. One that fails doesn't stop the rest,
-and standard error says where it ends:
+A job that's piped in stops at its first mistake. It can have several parts, with `new` between
+them. A part that's refused or half made doesn't stop the rest, and standard error says where `new`
+ended it:
 
     line 5: the part that ends here is refused
+
+The exit code is 1 if the last setup was refused, or if piped input had a mistake or ended any part
+refused or half made. It's 2 if the shop file, the input or the output can't be used.
 
 ## The gauge's resolution
 
@@ -116,83 +124,45 @@ than 90 degrees.
 
 ## What's proved
 
-These hold for every line and every setup, as long as the program doesn't stop with a panic. They
-rest on three jobs that are only tested:
-- Reading the travel, the tools and the resolution from the shop file.
-- Working out a bend's curve. That decides how much the bend takes off X, and whether it fits the
-  die.
-- Getting each line to the setup as it was typed, and each answer to the screen as a table or in
-  words. That includes where a line ends, and turning a menu's pick into a line.
+These rules hold for every line and every setup, as long as the program doesn't stop with a panic.
+They rest on the first three jobs under "What's only tested". Rules 1 to 4 are the ones that
+[SPEC.md](SPEC.md) asks for.
 
-**X and R, before they're rounded to a resolution**
-- An outside and an inside dimension give the same X just when they match. Up to 90 degrees, that
-  means that they differ by the thickness, or by twice that with `from`. How much they differ on a
-  more open bend is only tested.
-- `from` adds the thickness to an inside dimension's X, and nothing to an outside one's.
-- Making a flange longer adds just that much to X.
-- R is the die's height, plus half the thickness rounded up to a micrometre, plus the lift. With
-  `from`, it's the die's height, plus the inside radius to the nearest micrometre, plus the
-  thickness, plus the lift.
+1. **An outside dimension and the inside one that matches it give the same X,** rounded or not. Up
+   to 90 degrees, they match if they differ by the thickness, or by twice that with `from`.
+2. **No X or R in a table is outside the travel, and no R is below the die's shoulder,** rounded or
+   not.
+3. **If a bend can't be reached, there are no positions, and the refusal names just the bends at
+   fault.** Each gets the first reason that applies in [NOTES.md](NOTES.md#the-order-of-reasons). A
+   finished setup that can be reached gets a row for each bend, with its own X and R.
+4. **A `flange` line changes no other bend's X,** and no R.
+5. Before rounding, a longer flange adds just that much to X, and `from` adds the thickness to an
+   inside dimension's X. R is as [the bend model](NOTES.md#the-bend-model) gives it.
+6. With a resolution, each X and R in a table is the multiple that's nearest to the exact figure,
+   and X never moves by more than half a millimetre.
+7. A command is read just as it's typed, and an edit leaves the rest of what you typed alone. An
+   `order` never loses, repeats or alters a bend, and a line with a mistake in it changes nothing.
+8. A menu lists and picks only names that hold what's typed, and ranks a whole name first.
+9. Piped input stops at its first mistake. It never exits with 0 after one, or if any part in it
+   ends refused or half made.
 
-**With a resolution**
-- Every X and R in a table is a multiple of its resolution. It's the one nearest to the exact
-  figure, or the upper one from halfway. With no resolution, it's the exact figure.
-- Rounding never moves X by more than half a millimetre.
-- An outside and an inside dimension that match still give the same X.
-- A bend is refused if either its exact or its rounded position is past a limit. If the exact one
-  is, the reason has the exact figures.
-
-**Answers**
-- If the setup is finished and every bend can be reached, an edit or `show` is answered with a row
-  for each bend, in order. The row has that bend's name, and its own X and R in micrometres.
-- No X or R in a table is outside the travel, and no R is below the die's shoulder, rounded or not.
-- If a bend can't be reached, there are no positions at all. Each bend at fault gets a line that
-  names it, and no other bend does. An unfinished setup gets no positions either.
-- There are no positions if a bend starts at one that isn't made yet, or at one that's more open
-  than 90 degrees. With `from`, the shortest X is longer by just the outer radius.
-- The reason on a refused bend's line is true, and is the first that applies in NOTES.md's list.
-- `help`, `tools`, `quit` and a blank line never print positions.
-- The bend that's picked for the offer to edit is the refused one that would be made first. Making
-  the offer is only tested.
-- Apart from prompts, menus and the usage, nothing goes to standard output but the answer to the
-  latest line.
-
-**Commands**
-- A command is read just as it's typed. No word is ignored, and no number is rounded.
-- A command that's well formed is carried out, unless it names a tool or a bend that isn't there,
-  starts a bend at itself, removes one that another starts at, or is an order that doesn't name
-  every bend once.
-- No bend is ever left starting at itself, or at one that isn't there.
-- A length or an angle in a command can only have digits, a point and a sign in it.
-- A `punch` or `die` line picks a tool by its whole name, in either case.
-- A menu lists, and Enter picks, only a choice whose name holds what's typed, unbroken, in either
-  case. That it lists every such choice is only tested.
-- When a whole name is typed in a menu, in either case, the choice with that name is ranked first.
-- A `flange` line changes no other bend's X, and no R, and keeps the bend's `from`.
-- `change` replaces the whole bend in its place. `change`, `bend` and `remove` leave the other
-  bends, their order, the thickness and the tools alone.
-- A new thickness or tool keeps what you typed for each bend, and X and R are worked out again.
-- An `order` line gives just the order that it names. It never loses, repeats or alters a bend.
-- A line with a mistake in it changes nothing.
-- Piped input stops at its first mistake: no later line is carried out or answered.
-- Piped input never exits with 0 after a mistake, or if any part in it ends refused or half made,
-  with some of its thickness, punch, die and bends but not all. That such a job exits with 1, and a
-  good one with 0, is only tested, and so is the message at `new`.
+`stet prove --list-claims` lists every claim, with the smaller ones that this list leaves out.
 
 ## What's only tested
 
-- The dimensions of a bend's curve, which use floating point. They're compared with worked examples,
-  and with generated drawings at any angle, to the nearest micrometre. X is compared with generated
-  parts to within 1.5 µm, and with generated webs to within 2 µm. All of those share the bend model,
-  so they can't show that it suits your machine.
-- That an accepted flange stays on the die's shoulder, against generated drawings of the bent part.
-  Those have no `from`.
-- Whole answers, word for word, against a plain model. That covers generated edits, and every
-  combination of a few sheets, tools, angles, flanges, lifts and resolutions, with and without
-  `from`.
-- Reading the shop file, the `tools` and `help` lists, the error messages and the other exit codes.
-- That LF, CR LF and a lone CR give the same answers, on generated jobs and shop files.
-- Completion, the rest of the menus, pasting and the offer to edit, on a simulated terminal.
+- **Reading the shop file** is tested on written, generated and damaged files.
+- **Working out a bend's curve** uses floating point. The curve decides how much a bend takes off X,
+  whether it fits the die, and how much matching dimensions differ above 90 degrees. It's compared
+  with worked examples and generated drawings to the nearest micrometre, and X to within 1.5 µm, or
+  2 µm with `from`. Drawings with no `from` also show that an accepted flange stays on the die's
+  shoulder. They all share the bend model, so they can't show that it suits your machine. That the
+  results are in range is checked on every call, and the program stops if one isn't.
+- **Getting each line to the setup, and each answer to the screen,** is tested on a simulated
+  machine, with LF, CR LF and a lone CR. The words of whole answers are compared with a plain
+  model's, on generated edits and on every combination of a few sheets, tools and bends.
+- Tab, pasting, the offer to edit and turning a menu's pick into a line are tested on a simulated
+  terminal. That a menu lists every name that matches is only tested too.
+- The `tools` and `help` lists, the error messages and the message at `new` are only tested. So is
+  the exit code, apart from rule 9.
 
-That the floating-point results are in range is checked on every call, and the program stops if one
-isn't.
+`stet prove --thorough` checks the proofs, and `stet test --thorough --scripts` runs the tests.
